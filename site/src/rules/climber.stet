@@ -1,0 +1,57 @@
+// How the climber runs, jumps and floats. A tick is a sixtieth of a second.
+import ./body { Body, gravity, is_solid_move }
+import ./steps { Step }
+
+pub const run_speed = 320
+pub const run_grip = 40
+pub const float_speed = 100
+const jump_speed = 860
+const fastest_fall = 1100
+
+// She can't see the edges, so a jump still counts if it's pressed a little late or early.
+const grace_ticks = 7
+
+pub type Heading = Int where -1 <= it <= 1
+
+// What the player asks of her in one tick. `jumps` is only true in the tick of the press.
+pub data Stride { heading: Heading = 0, jumps: Bool = false, floats: Bool = false }
+
+pub data Climber {
+  body: Body,
+  facing: Heading = 1,
+  is_floating: Bool = false,
+  // How many more ticks she may jump for, and how many more a press will wait for a foothold.
+  foothold_ticks: Int = 0,
+  wish_ticks: Int = 0,
+}
+
+pub fn Climber.is_standing(self) -> Bool { @body.ground is not none }
+
+pub fn Climber.advance(edit self, steps: [Step], stride: Stride) {
+  claim is_solid_move(steps, old @body, @body)
+
+  @foothold_ticks = if @is_standing() { grace_ticks } else { max(@foothold_ticks - 1, 0) }
+  @wish_ticks = if stride.jumps { grace_ticks } else { max(@wish_ticks - 1, 0) }
+  @is_floating = stride.floats and @body.dy < 0
+  if stride.heading != 0 { @facing = stride.heading }
+
+  var dy = next_fall(@body.dy, @is_floating)
+  if @foothold_ticks > 0 and @wish_ticks > 0 {
+    dy = jump_speed
+    @foothold_ticks = 0
+    @wish_ticks = 0
+  }
+
+  dx = @body.dx + (stride.heading * run_speed - @body.dx).clamp(-run_grip, run_grip)
+  @body = @body.moved(steps, dx, dy)
+}
+
+// An open umbrella slows a fast fall over a few ticks, and doesn't stop it dead.
+fn next_fall(dy: Int, is_floating: Bool) -> Int {
+  if not is_floating { return max(dy - gravity, -fastest_fall) }
+  if dy < -float_speed {
+    min(dy + 3 * gravity, -float_speed)
+  } else {
+    max(dy - gravity, -float_speed)
+  }
+}
