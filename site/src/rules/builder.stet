@@ -1,0 +1,140 @@
+// Builds a tower from its number. It drafts each storey at random until the pilot can climb one,
+// and then has the whole tower checked.
+import random { Rng }
+import ./reach { can_hop, can_reach_next }
+import ./steps { Lean, Step, floor_at, px, tile, tower_width }
+import ./storeys { Leap, Storey }
+import ./tower { Leak, Tower }
+
+pub const tower_count = 999
+pub type TowerNumber = Int where 1 <= it <= tower_count
+
+const most_drafts = 2000
+const tries_for_a_step = 30
+const wall_margin = 32 * px
+
+// No step hangs lower than this over another, so that a jump isn't cut short by a surprise.
+const headroom = 100 * px
+
+// A storey's first step is this far over its floor, and its last is this far under the next floor.
+const first_rise = 48 * px
+const last_rise = 72 * px
+
+const leak_height = 220 * px
+const leak_period = 8
+const rain_height = 900 * px
+
+pub fn build(number: TowerNumber) -> Tower {
+  var rng = random.new(number)
+  var steps: List<Step> = [floor_at(0)]
+  var leaks = List<Leak>()
+  for storey in Storey.all {
+    flight = climbable_flight(edit rng, storey, steps[steps.size - 1])
+    leaks.append(leaks_over(edit rng, storey, flight))
+    steps.extend(flight[1..])
+  }
+
+  roof = steps[steps.size - 1]
+  leaks.push(Leak { x: 0, y: roof.top + rain_height, period: 2, spread: tower_width })
+  tower.checked(steps, leaks) else panic("one storey is in the way of another")
+}
+
+// A flight is a storey's floor, its steps and the floor above.
+fn climbable_flight(edit rng: Rng, storey: Storey, floor: Step) -> List<Step> {
+  for _ in 0..most_drafts {
+    if draft_flight(edit rng, storey, floor) is some(flight) and is_fair(storey, flight) {
+      return flight
+    }
+  }
+
+  panic("no draft of the storey could be climbed")
+}
+
+// Every jump is in reach, and only a glide makes her give up her water to float.
+fn is_fair(storey: Storey, flight: [Step]) -> Bool {
+  for from, move in storey.moves() {
+    fits = if move.leap() == :glide { can_reach_next(flight, from) } else { can_hop(flight, from) }
+    if not fits { return false }
+  }
+
+  can_hop(flight, flight.size - 2)
+}
+
+fn draft_flight(edit rng: Rng, storey: Storey, floor: Step) -> List<Step>? {
+  var flight: List<Step> = [floor]
+  for move in storey.moves() {
+    step = try next_step(edit rng, storey, move.leap(), flight)
+    flight.push(step)
+  }
+
+  flight.push(floor_at(flight[flight.size - 1].top + last_rise))
+  flight
+}
+
+// The way up mostly carries on in the same direction, and only turns back at a gap.
+fn next_step(edit rng: Rng, storey: Storey, leap: Leap, flight: [Step]) -> Step? {
+  last = flight[flight.size - 1]
+  is_starting = flight.size < 3
+  went_right = if is_starting {
+    last.middle() < tower_width / 2
+  } else {
+    last.left > flight[flight.size - 2].left
+  }
+
+  for _ in 0..tries_for_a_step {
+    turns = leap != :stair and rng.chance(0.25)
+    step = draft_step(edit rng, storey, leap, last, went_right != turns) else continue
+    if not flight[1..].any(other => is_cramped(other, step)) { return step }
+  }
+
+  none
+}
+
+// This is none if the step would be in a wall.
+fn draft_step(edit rng: Rng, storey: Storey, leap: Leap, last: Step, goes_right: Bool) -> Step? {
+  width = whole_tiles(edit rng, storey.narrowest, storey.widest)
+  gap = whole_tiles(edit rng, leap.least_gap, leap.most_gap)
+  var left = if goes_right { last.right + gap } else { last.left - gap - width }
+  var top = last.top + rng.between(leap.least_rise, leap.most_rise) * px
+  if last.is_floor() {
+    left = whole_tiles(edit rng, 0, tower_width / px)
+    top = last.top + first_rise
+  }
+
+  if left < wall_margin or left + width > tower_width - wall_margin { return none }
+
+  // Stairs lean downhill, so that one leak pours down the whole run of them.
+  climbs_right = if last.is_floor() { left + width / 2 < tower_width / 2 } else { goes_right }
+  downhill: Lean = if climbs_right { :left } else { :right }
+  Step { left, right: left + width, top, lean: if leap == :stair { downhill } else { :level } }
+}
+
+// A length from `least` to `most` pixels.
+fn whole_tiles(edit rng: Rng, least: Int, most: Int) -> Int {
+  rng.between(least * px / tile, most * px / tile) * tile
+}
+
+fn is_cramped(lower: Step, upper: Step) -> Bool {
+  lower.left < upper.right and upper.left < lower.right and upper.top - lower.top < headroom
+}
+
+fn leaks_over(edit rng: Rng, storey: Storey, flight: [Step]) -> List<Leak> {
+  var leaks = List<Leak>()
+  for index, move in storey.moves() {
+    if move is not :wet(_) { continue }
+    step = flight[index + 1]
+    x = match step.lean {
+      :left => step.right - 20 * px
+      :right => step.left + 20 * px
+      :level => step.middle() + rng.between(-12, 12) * px
+    }
+
+    // A leak hangs below whatever is overhead, or that would take its water.
+    overhead =
+      flight.filter(other => other.top > step.top and other.spans(x)).map(other => other.top)
+    y = min(step.top + leak_height, (overhead.min() else panic("there's a floor above")) - 12 * px)
+    leaks.push(Leak { x, y, period: leak_period + rng.below(3) })
+  }
+
+  leaks
+}

@@ -1,0 +1,36 @@
+// A tower that can be climbed. The only way to get one is through `checked`.
+import ./reach { can_reach_next }
+import ./steps { Step, floor_at }
+
+// A leak drips once in `period` ticks, somewhere within `spread` to the right of `x`.
+pub data Leak { x: Int, y: Int, period: Int, spread: Int = 1 } where period > 0 and spread > 0
+
+// The steps are in the order that they're climbed, from the ground to the roof.
+pub type Tower { pub readonly steps: List<Step>, pub readonly leaks: List<Leak> }
+  claim @steps.size >= 2 and @steps[0] == floor_at(0)
+  claim every from in 0..@steps.size - 1 { can_reach_next(@steps, from) }
+
+// This is none unless there's a floor to start on, and she can make every jump from there up.
+pub fn checked(take steps: List<Step>, take leaks: List<Leak>) -> Tower? {
+  claim (result is not none)
+    == (steps.size >= 2
+      and steps[0] == floor_at(0)
+      and every from in 0..steps.size - 1 { can_reach_next(steps, from) })
+  claim if result is some(tower) { tower.steps == steps and tower.leaks == leaks }
+
+  if steps.size < 2 or steps[0] != floor_at(0) { return none }
+  for from in 0..steps.size - 1 {
+    if not can_reach_next(steps, from) { return none }
+  }
+
+  Tower { steps, leaks }
+}
+
+pub fn Tower.roof_index(self) -> Int { @steps.size - 1 }
+
+pub fn Tower.height(self) -> Int { @steps[@roof_index()].top }
+
+// How many floors there are between the ground and the height `y`, counting one that's at `y`.
+pub fn Tower.floors_below(self, y: Int) -> Int {
+  @steps.count(step => step.is_floor() and 0 < step.top <= y)
+}
