@@ -1,0 +1,45 @@
+// One drop of water, which falls, runs along what it lands on, and drips off the end.
+import ./body { Body, gravity, is_solid_move }
+import ./steps { Step, tower_width }
+
+const fastest_fall = 1100
+const trickle_speed = 150
+
+// A drop clings to the end of a step, so it leaves more slowly than it ran.
+const drip_speed = 30
+
+// `goes_right` is the way that it takes along a level step.
+pub data Drop { body: Body, goes_right: Bool }
+
+pub fn Drop.is_running(self) -> Bool { @body.ground is not none }
+
+pub fn Drop.is_falling(self) -> Bool { @body.dy < 0 }
+
+// There's a drain wherever a floor meets a wall.
+pub fn Drop.is_at_drain(self) -> Bool {
+  @is_running() and (@body.x == 0 or @body.x == tower_width - 1)
+}
+
+pub fn Drop.advance(edit self, steps: [Step]) {
+  claim is_solid_move(steps, old @body, @body)
+
+  if @body.ground is some(index) {
+    way = @way_along(steps[index])
+    ran = @body.moved(steps, way * trickle_speed, -gravity)
+    @body = if ran.ground is none {
+      Body(ran.x, ran.y, dx: way * drip_speed, dy: ran.dy)
+    } else {
+      ran
+    }
+  } else {
+    @body = @body.moved(steps, @body.dx, max(@body.dy - gravity, -fastest_fall))
+  }
+}
+
+fn Drop.way_along(self, step: Step) -> Int {
+  match step.lean {
+    :left => -1
+    :right => 1
+    :level => if @goes_right { 1 } else { -1 }
+  }
+}

@@ -1,0 +1,51 @@
+// The trail that water leaves, which is all that the player ever sees of a step.
+import ./body { Body, is_supported }
+import ./steps { Step, tile }
+
+pub const drying_ticks = 14 * 60
+
+// Water counts as being at her feet if it's within this many tiles of them.
+const tiles_in_a_stride = 2
+
+// The top of one tile of a step, which reaches from `left` to `left + tile`.
+pub data Spot { left: Int, top: Int }
+
+// For each spot that water has touched, this has the tick when it last did.
+pub type Wetness { pub readonly marks: Map<Spot, Int> }
+
+pub fn Wetness.new() -> Wetness { Wetness { marks: Map() } }
+
+pub spec fn is_on_a_step(steps: [Step], spot: Spot) -> Bool {
+  any step in steps {
+    step.top == spot.top and step.left <= spot.left and spot.left + tile <= step.right
+  }
+}
+
+// Wet marks never lie. She could stand anywhere on any of them.
+pub spec fn Wetness.is_truthful(self, steps: [Step]) -> Bool {
+  every spot, _ in @marks { is_on_a_step(steps, spot) }
+}
+
+// Wets the spot that a drop is resting on, if it's resting on one.
+pub fn Wetness.soak(edit self, steps: [Step], drop: Body, now: Int) {
+  proved require is_supported(steps, drop) and @is_truthful(steps)
+  claim @is_truthful(steps)
+
+  if drop.ground is none { return }
+  @marks[spot_under(drop)] = now
+}
+
+fn spot_under(body: Body) -> Spot { Spot { left: body.x - body.x % tile, top: body.y } }
+
+pub fn is_still_wet(wetted_at: Int, now: Int) -> Bool { now - wetted_at < drying_ticks }
+
+// Whether any water shows on the step, within a stride of where this body rests.
+pub fn Wetness.shows_near(self, body: Body, now: Int) -> Bool {
+  under = spot_under(body)
+  for offset in -tiles_in_a_stride..=tiles_in_a_stride {
+    wetted_at = @marks.get(Spot { ..under, left: under.left + offset * tile }) else continue
+    if is_still_wet(wetted_at, now) { return true }
+  }
+
+  false
+}
