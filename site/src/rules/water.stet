@@ -1,0 +1,141 @@
+// All the water in the tower: in the air, on the steps and in the umbrella.
+import ./body { Body, is_supported }
+import ./climber { Climber }
+import ./drop { Drop }
+import ./steps { Step, px }
+import ./tower { Leak }
+import ./umbrella { Umbrella }
+import ./wetness { Wetness }
+
+// Where the umbrella is, measured from her feet. It's deeper than a drop and she can pass each
+// other in one tick, so none slips through.
+pub const rim_height = 54 * px
+pub const rim_radius = 26 * px
+const rim_depth = 21 * px
+
+// A spin throws a drop each way at each of these distances, in pixels. They're in an order that
+// spreads out even a few drops.
+const throw_ranges = [135, 225, 75, 195, 105, 285, 165, 255, 40]
+
+// `step` is none for a drop that hit the umbrella.
+pub data Splash { x: Int, y: Int, tick: Int, step: Int? }
+
+pub const splash_ticks = 26
+
+pub type Water {
+  pub readonly drops: List<Drop>,
+  pub readonly umbrella: Umbrella,
+  pub readonly wetness: Wetness,
+  pub readonly splashes: List<Splash>,
+  pub readonly leaked: Int,
+  pub readonly drained: Int,
+}
+  // Only a leak makes a drop, and only a drain takes one away.
+  claim @leaked == @drops.size + @umbrella.held + @drained
+
+pub fn Water.new() -> Water {
+  Water { drops: [], umbrella: Umbrella(), wetness: Wetness(), splashes: [], leaked: 0, drained: 0 }
+}
+
+pub fn Water.drip(edit self, leaks: [Leak], now: Int) {
+  for index, leak in leaks {
+    if (now + index) % leak.period != 0 { continue }
+    count = (now + index) / leak.period
+    body = Body(leak.x + scatter(count) % leak.spread, leak.y)
+    @drops.push(Drop { body, goes_right: count % 2 == 0 })
+    @leaked += 1
+  }
+}
+
+// A number that looks random, and is the same in every climb.
+fn scatter(count: Int) -> Int { (count % 4093) * (count % 4093) * 7919 % 1_000_003 }
+
+// Moves every drop on by a tick.
+pub fn Water.flow(edit self, steps: [Step], now: Int) {
+  proved require @wetness.is_truthful(steps)
+  claim @wetness.is_truthful(steps)
+  claim identical(@umbrella, old @umbrella)
+
+  @splashes.retain(splash => now - splash.tick < splash_ticks)
+  for edit drop in @drops {
+    was_running = drop.is_running()
+    drop.advance(steps)
+    @wetness.soak(steps, drop.body, now)
+    if drop.is_running() and not was_running {
+      @splashes.push(Splash { x: drop.body.x, y: drop.body.y, tick: now, step: drop.body.ground })
+    }
+  }
+
+  before = @drops.size
+  @drops.retain(drop => not drop.is_at_drain())
+  @drained += before - @drops.size
+}
+
+// The umbrella catches what falls into it, if it can, and sheds the rest.
+pub fn Water.meet_umbrella(edit self, holder: Body, now: Int) {
+  var index = 0
+  while index < @drops.size {
+    drop = @drops[index]
+    if not is_hitting_umbrella(drop, holder) {
+      index += 1
+      continue
+    }
+
+    @splashes.push(Splash { x: drop.body.x, y: holder.y + rim_height, tick: now, step: none })
+    if @umbrella.catch_drop() {
+      _ = @drops.swap_remove(index)
+    } else {
+      @drops[index] = shed(drop, holder, now)
+      index += 1
+    }
+  }
+}
+
+fn is_hitting_umbrella(drop: Drop, holder: Body) -> Bool {
+  above_rim = drop.body.y - holder.y - rim_height
+  drop.is_falling()
+    and (drop.body.x - holder.x).abs() <= rim_radius
+    and -rim_depth / 3 <= above_rim <= rim_depth * 2 / 3
+}
+
+fn shed(drop: Drop, holder: Body, now: Int) -> Drop {
+  offset = drop.body.x - holder.x
+  goes_right = if offset.abs() < 8 * px { drop.goes_right } else { offset > 0 }
+  speed = 150 + scatter(now) % 50
+  body = Body(drop.body.x, drop.body.y, dx: if goes_right { speed } else { -speed }, dy: 340)
+  Drop { body, goes_right }
+}
+
+// Whatever the umbrella held falls straight down past her.
+pub fn Water.turn_umbrella(edit self, holder: Body) {
+  spill = @umbrella.turn_over()
+  for count in 0..spill {
+    x = holder.x - rim_radius + scatter(count + 50) % (2 * rim_radius)
+    body = Body(x, holder.y + rim_height - rim_depth, dy: -20 * count)
+    @drops.push(Drop { body, goes_right: count % 2 == 0 })
+  }
+}
+
+pub fn Water.start_spin(edit self) { @umbrella.start_spin() }
+
+// A spin throws one drop in each tick.
+pub fn Water.spin(edit self, climber: Climber) {
+  claim @drops.size - old @drops.size == old @umbrella.held - @umbrella.held
+  claim @drops.size == old @drops.size + (if old @umbrella.is_spinning() { 1 } else { 0 })
+
+  place = @umbrella.throw_drop() else return
+  @drops.push(thrown_drop(climber, place))
+}
+
+// The nearer drops go higher, as in a fountain, and the first goes the way that she's facing.
+fn thrown_drop(climber: Climber, place: Int) -> Drop {
+  range = throw_ranges[place / 2]
+  side = if place % 2 == 0 { climber.facing } else { -climber.facing }
+  ticks_aloft = 48 - range / 24
+  from = climber.body
+  body =
+    Body(from.x, from.y + rim_height, dx: side * range * px / ticks_aloft, dy: 20 * ticks_aloft)
+
+  // Neighbors run opposite ways, so that between them they find both ends of a step.
+  Drop { body, goes_right: range / 30 % 2 == 0 }
+}
