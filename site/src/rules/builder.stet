@@ -13,7 +13,7 @@ const most_drafts = 2000
 const tries_for_a_step = 30
 const wall_margin = 32 * px
 
-// No step hangs lower than this over another, so that a jump isn't cut short by a surprise.
+// This is a little more than she can jump, so a step that's this far overhead never catches her.
 const headroom = 100 * px
 
 // A storey's first step is this far over its floor, and its last is this far under the next floor.
@@ -84,7 +84,7 @@ fn next_step(edit rng: Rng, storey: Storey, leap: Leap, flight: [Step]) -> Step?
   for _ in 0..tries_for_a_step {
     turns = leap != :stair and rng.chance(0.25)
     step = draft_step(edit rng, storey, leap, last, went_right != turns) else continue
-    if not flight[1..].any(other => is_cramped(other, step)) { return step }
+    if not is_in_the_way(step, flight[1..]) { return step }
   }
 
   none
@@ -114,8 +114,15 @@ fn whole_tiles(edit rng: Rng, least: Int, most: Int) -> Int {
   rng.between(least * px / tile, most * px / tile) * tile
 }
 
-fn is_cramped(lower: Step, upper: Step) -> Bool {
-  lower.left < upper.right and upper.left < lower.right and upper.top - lower.top < headroom
+// Whether a new step would hang low over any of the jumps between the earlier ones.
+fn is_in_the_way(step: Step, earlier: [Step]) -> Bool {
+  for index in 1..earlier.size {
+    (from, to) = (earlier[index - 1], earlier[index])
+    is_over = min(from.left, to.left) < step.right and step.left < max(from.right, to.right)
+    if is_over and step.top - from.top < headroom { return true }
+  }
+
+  false
 }
 
 fn leaks_over(edit rng: Rng, storey: Storey, flight: [Step]) -> List<Leak> {

@@ -13,9 +13,11 @@ pub const rim_height = 54 * px
 pub const rim_radius = 26 * px
 const rim_depth = 21 * px
 
-// A spin throws a drop each way at each of these distances, in pixels. They're in an order that
-// spreads out even a few drops.
-const throw_ranges = [135, 225, 75, 195, 105, 285, 165, 255, 40]
+// A spin throws a row of drops each way, this many pixels apart, which is less than the narrowest
+// step. They leave in an order that spreads out even a few of them.
+const throw_spacing = 33
+const throw_order = [3, 6, 2, 5, 1, 8, 4, 7, 0]
+const throw_ticks = 29
 
 // `step` is none for a drop that hit the umbrella.
 pub data Splash { x: Int, y: Int, tick: Int, step: Int? }
@@ -127,15 +129,15 @@ pub fn Water.spin(edit self, climber: Climber) {
   @drops.push(thrown_drop(climber, place))
 }
 
-// The nearer drops go higher, as in a fountain, and the first goes the way that she's facing.
+// The first drop goes the way that she's facing. None rises higher than she can jump, or a step
+// overhead could take water that was meant for the gap.
 fn thrown_drop(climber: Climber, place: Int) -> Drop {
-  range = throw_ranges[place / 2]
+  rank = throw_order[place / 2]
+  range = rank * throw_spacing + throw_spacing / 2
   side = if place % 2 == 0 { climber.facing } else { -climber.facing }
-  ticks_aloft = 48 - range / 24
-  from = climber.body
-  body =
-    Body(from.x, from.y + rim_height, dx: side * range * px / ticks_aloft, dy: 20 * ticks_aloft)
+  dx = side * range * px / throw_ticks
+  body = Body(climber.body.x, climber.body.y + rim_height, dx, dy: 580 - range / 5)
 
   // Neighbors run opposite ways, so that between them they find both ends of a step.
-  Drop { body, goes_right: range / 30 % 2 == 0 }
+  Drop { body, goes_right: rank % 2 == 0 }
 }

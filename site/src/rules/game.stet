@@ -1,0 +1,98 @@
+// One climb of one tower, a tick at a time.
+import ./body { is_solid_move, is_supported, resting }
+import ./climber { Climber, Stride }
+import ./steps { px, tower_width }
+import ./storeys { Storey }
+import ./tower { Tower }
+import ./water { Water }
+
+pub const ticks_in_a_second = 60
+
+// `turns` and `spins` are only true in the tick of the press.
+pub data Controls { stride: Stride = Stride {}, turns: Bool = false, spins: Bool = false }
+
+pub data Point { x: Int, y: Int }
+
+// A first landing on a step, with no water showing at her feet. `path` is the jump that led there.
+pub data Landing { step: Int, place: Point, path: List<Point> }
+
+pub type Game {
+  pub readonly tower: Tower,
+  pub readonly climber: Climber,
+  pub readonly water: Water,
+  // The water runs before the climb and after it, so it has a clock of its own.
+  pub readonly now: Int = 0,
+  pub readonly climb_ticks: Int = 0,
+  pub readonly visited: Set<Int>,
+  pub readonly landings_on_faith: List<Landing> = [],
+  pub readonly last_step: Int = 0,
+  path: List<Point> = [],
+}
+  // She never stands on thin air, and water never marks a place where she couldn't stand.
+  claim is_supported(@tower.steps, @climber.body)
+  claim @water.wetness.is_truthful(@tower.steps)
+
+pub fn Game.new(take tower: Tower) -> Game {
+  // She starts on the ground, a little way short of the first step.
+  first = tower.steps[1]
+  x = if first.middle() < tower_width / 2 { first.left - 60 * px } else { first.right + 60 * px }
+  facing = if x < first.middle() { 1 } else { -1 }
+  climber = Climber { body: resting(tower.steps, 0, max(x, 24 * px)), facing }
+  Game { tower, climber, water: Water(), visited: Set.of([0]) }
+}
+
+pub fn Game.is_won(self) -> Bool { @last_step == @tower.roof_index() }
+
+// The storey of the step that she last stood on. The roof counts as part of the highest one.
+pub fn Game.storey(self) -> Storey {
+  floors = @tower.floors_below(@tower.steps[@last_step].top)
+  Storey.all[min(floors, Storey.all.size - 1)]
+}
+
+// A tick in which the water runs, but the climb's clock doesn't.
+pub fn Game.idle(edit self) {
+  @now += 1
+  @water.drip(@tower.leaks, @now)
+  @water.flow(@tower.steps, @now)
+  @water.meet_umbrella(@climber.body, @now)
+}
+
+pub fn Game.advance(edit self, controls: Controls) {
+  claim identical(@tower, old @tower)
+  claim is_solid_move(@tower.steps, old @climber.body, @climber.body)
+
+  // A landing is listed if it was on faith, and otherwise the list is left as it was.
+  claim if @climber.body.ground is some(step)
+      and not (old @visited).has(step)
+      and not (old @water.wetness).shows_near(@climber.body, old @now) {
+    @landings_on_faith.size == old @landings_on_faith.size + 1
+      and @landings_on_faith[..@landings_on_faith.size - 1] == old @landings_on_faith
+      and @landings_on_faith.last()?.place == Point { x: @climber.body.x, y: @climber.body.y }
+  } else {
+    @landings_on_faith == old @landings_on_faith
+  }
+
+  if not @is_won() { @climb_ticks += 1 }
+  floats = controls.stride.floats and not @water.umbrella.is_upturned
+  @climber.advance(@tower.steps, Stride { ..controls.stride, floats })
+  @follow_her()
+
+  if controls.turns { @water.turn_umbrella(@climber.body) }
+  if controls.spins { @water.start_spin() }
+  @water.spin(@climber)
+  @idle()
+}
+
+// Keeps the path of the jump that she's in, and notes where she lands.
+fn Game.follow_her(edit self) {
+  place = Point { x: @climber.body.x, y: @climber.body.y }
+  @path.push(place)
+  step = @climber.body.ground else return
+  if not @visited.has(step) and not @water.wetness.shows_near(@climber.body, @now) {
+    @landings_on_faith.push(Landing { step, place, path: @path })
+  }
+
+  @visited.add(step)
+  @last_step = step
+  @path = [place]
+}

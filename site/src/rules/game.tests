@@ -1,0 +1,131 @@
+import ./autopilot { climb_to, next_stride, stand, walk_to }
+import ./builder { TowerNumber }
+import ./reach
+import ./steps { Step, floor_at }
+import ./tower { Leak }
+
+// Only the first step has a leak, and its water runs away from the second.
+fn small_game() -> Game {
+  steps: List<Step> = [
+    floor_at(0),
+    Step { left: 160 * px, right: 240 * px, top: 60 * px, lean: :left },
+    Step { left: 296 * px, right: 376 * px, top: 120 * px },
+    Step { left: 432 * px, right: 512 * px, top: 180 * px },
+    floor_at(250 * px),
+  ]
+  leaks: List<Leak> = [Leak { x: 230 * px, y: 240 * px, period: 5 }]
+  var game = Game(tower.checked(steps, leaks) else panic("it can be climbed"))
+  for _ in 0..200 { game.idle() }
+  game
+}
+
+fn steps_on_faith(game: Game) -> List<Int> { game.landings_on_faith.map(landing => landing.step) }
+
+test "landings on dry steps are on faith, and one on a wet step isn't" {
+  var game = small_game()
+  climb_to(edit game, 4)
+  expect game.is_won() and steps_on_faith(game) == [2, 3, 4]
+
+  landing = game.landings_on_faith[0]
+  expect landing.place.y == 120 * px and landing.path.last() == landing.place
+  expect landing.path[0].y == 60 * px
+}
+
+test "a step that a spin has wetted takes no faith, until it has dried" {
+  seconds_waited = each(2, 20)
+  var game = small_game()
+  climb_to(edit game, 1)
+  walk_to(edit game, 226 * px)
+  game.advance(Controls { turns: true })
+  stand(edit game, 120)
+  game.advance(Controls { spins: true })
+  stand(edit game, 20)
+
+  // This keeps the leak off the umbrella, which would shed some of it onto the next step.
+  walk_to(edit game, 180 * px)
+  stand(edit game, seconds_waited * 60)
+  climb_to(edit game, 2)
+  expect steps_on_faith(game).size == (if seconds_waited == 2 { 0 } else { 1 })
+}
+
+test "coming back to a step that she has stood on takes no more faith" {
+  var game = small_game()
+  climb_to(edit game, 2)
+  walk_to(edit game, 400 * px)
+  stand(edit game, 60)
+  expect game.last_step == 0
+  climb_to(edit game, 2)
+  expect steps_on_faith(game) == [2]
+}
+
+test "an upturned umbrella doesn't float" {
+  turns = each(false, true)
+  var game = small_game()
+  game.advance(Controls { turns, stride: Stride { jumps: true } })
+  for _ in 0..30 { game.advance(Controls { stride: Stride { floats: true } }) }
+  expect game.climber.is_floating != turns
+}
+
+test "the clock counts the climb, and not the time before or after it" {
+  var game = small_game()
+  expect game.climb_ticks == 0
+  climb_to(edit game, 4)
+  expect game.climb_ticks == game.now - 200
+  won_at = game.climb_ticks
+  stand(edit game, 10)
+  expect game.climb_ticks == won_at
+}
+
+test "towers can be climbed from the ground to the roof, through every storey" {
+  set_time_limit(3m)
+  var game = Game(builder.build(each(1..=12)))
+  var storeys = Set<Storey>()
+  for step in 1..=game.tower.roof_index() {
+    climb_to(edit game, step)
+    storeys.add(game.storey())
+  }
+
+  expect game.is_won() and storeys.size == 5 and game.storey() == :belfry
+}
+
+test "a spin of 18 drops at the take-off shows the next step" {
+  set_time_limit(3m)
+  steps = builder.build(each(1..=40)).steps
+  for from in 0..steps.size - 1 { expect spin_wets(steps, from) }
+}
+
+// This has no leaks but one that fills the umbrella, so any water on the next step was thrown.
+fn spin_wets(steps: [Step], from: Int) -> Bool {
+  climber = Climber {
+    body: resting(steps, from, reach.nearest_footing(steps[from], steps[from + 1])),
+  }
+
+  var water = Water()
+  water.turn_umbrella(climber.body)
+  for _ in 0..18 {
+    water.drip([Leak { x: climber.body.x, y: climber.body.y + 5401, period: 1 }], 0)
+    water.flow(steps, 0)
+    water.meet_umbrella(climber.body, 0)
+  }
+
+  expect water.umbrella.held == 18
+  water.start_spin()
+  for now in 0..90 {
+    water.spin(climber)
+    water.flow(steps, now)
+  }
+
+  water.wetness.marks.any((spot, _) => spot.top == steps[from + 1].top)
+}
+
+test "whatever is pressed, she stays in the tower and no water goes missing" (
+  number: TowerNumber,
+  presses: List<(Controls, u8)>,
+) {
+  var game = Game(builder.build(number))
+  for (controls, ticks) in presses {
+    for _ in 0..ticks % 16 { game.advance(controls) }
+    expect game.climber.body.y >= 0
+    expect game.water.umbrella.thrown <= game.water.umbrella.caught
+  }
+}
