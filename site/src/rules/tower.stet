@@ -5,6 +5,8 @@ import ./steps { Step, floor_at }
 // A leak drips once in `period` ticks, somewhere within `spread` to the right of `x`.
 pub data Leak { x: Int, y: Int, period: Int, spread: Int = 1 } where period > 0 and spread > 0
 
+pub fn Leak.is_rain(self) -> Bool { @spread > 1 }
+
 // The steps are in the order that they're climbed, from the ground to the roof.
 pub type Tower { pub readonly steps: List<Step>, pub readonly leaks: List<Leak> }
   claim @steps.size >= 2 and @steps[0] == floor_at(0)

@@ -1,0 +1,49 @@
+// Which part of the tower is on the screen. The painters work in the tower's pixels, with y up.
+import ../rules/body { Body }
+import ../rules/steps { px, tower_width }
+
+// However small the window is, it shows at least this much, which has room for the widest gap.
+const least_width = 500.0
+const least_height = 560.0
+
+pub data Screen { width: F64, height: F64 }
+
+// `x` and `y` are the point of the tower that's in the middle of the screen.
+pub data Camera { x: F64, y: F64, zoom: F64 }
+
+pub data Bounds { left: F64, right: F64, bottom: F64, top: F64 }
+
+pub fn pixels(length: Int) -> F64 { F64(length) / F64(px) }
+
+// Frames fall between ticks, so a body is drawn `lag` of a tick behind where the rules have it.
+pub fn drawn_at(body: Body, lag: F64) -> (F64, F64) {
+  (pixels(body.x) - pixels(body.dx) * lag, pixels(body.y) - pixels(body.dy) * lag)
+}
+
+// Looks a little above her and ahead of her, but not far past a wall.
+pub fn following(x: F64, y: F64, facing: Int, screen: Screen) -> Camera {
+  zoom = min(screen.width / least_width, screen.height / least_height)
+  middle = pixels(tower_width) / 2.0
+  room = max(middle + 30.0 - screen.width / zoom / 2.0, 0.0)
+  ahead = x + 40.0 * F64(facing)
+  Camera { x: ahead.clamp(middle - room, middle + room), y: max(y + 70.0, 170.0), zoom }
+}
+
+// How much of the way to its target something goes in `seconds`, at any frame rate.
+pub fn easing(rate: F64, seconds: F64) -> F64 { 1.0 - (-rate * seconds).exp() }
+
+pub fn mix(from: F64, to: F64, share: F64) -> F64 { from + (to - from) * share }
+
+pub fn Camera.toward(self, target: Camera, share: F64) -> Camera {
+  // Mixing the view's size, and not its zoom, keeps what's in both views on the screen throughout.
+  zoom = 1.0 / mix(1.0 / @zoom, 1.0 / target.zoom, share)
+  Camera { x: mix(@x, target.x, share), y: mix(@y, target.y, share), zoom }
+}
+
+pub fn Camera.bounds(self, screen: Screen) -> Bounds {
+  (across, up) = (screen.width / @zoom / 2.0, screen.height / @zoom / 2.0)
+  Bounds { left: @x - across, right: @x + across, bottom: @y - up, top: @y + up }
+}
+
+// Whether something at this height could show, allowing for its size.
+pub fn Bounds.shows(self, y: F64) -> Bool { @bottom - 40.0 < y < @top + 40.0 }

@@ -1,0 +1,15 @@
+const phone = Screen { width: 390.0, height: 800.0 }
+const laptop = Screen { width: 1280.0, height: 720.0 }
+
+test "a wide window shows both walls, wherever she is" {
+  bounds = following(each(0.0, 879.0), 0.0, each(-1, 1), laptop).bounds(laptop)
+  expect bounds.left < 0.0 and bounds.right > 880.0 and bounds.bottom < 0.0
+}
+
+test "a phone shows the far side of the widest gap that she faces" {
+  bounds = following(300.0, 900.0, 1, phone).bounds(phone)
+  expect bounds.left < 100.0 and bounds.right > 300.0 + 192.0 + 56.0
+}
+
+expect easing(4.0, 0.0) == 0.0
+expect drawn_at(Body(1000, 2000, dx: 200, dy: -400), 0.5) == (9.0, 22.0)

@@ -1,0 +1,50 @@
+// The canvas, and the loop that runs once for each frame.
+import browser
+import ./paint/camera { Screen }
+import ./paint/scene { Scene }
+import ./session
+
+// A hidden tab gets no frames, so a long gap counts as a short one.
+const longest_frame_seconds = 0.1
+
+// More pixels than this cost a lot, and the soft glows gain nothing by them.
+const most_sharpness = 2.0
+
+pub view Stage() {
+  <canvas
+    role="img"
+    aria-label="The tower, where only water and the climber can be seen"
+    on.mount={await run(element)}
+  ></canvas>
+}
+
+fn run(canvas: HTMLCanvasElement) {
+  pen = canvas.get_context("2d") else return
+  var scene = Scene(session.game, screen_size())
+  var last_frame = await Window.next_frame()
+  loop {
+    now = await Window.next_frame()
+    seconds = min((now - last_frame) / 1000.0, longest_frame_seconds)
+    last_frame = now
+    session.pass_time(seconds)
+
+    screen = screen_size()
+    sharpness = min(window.device_pixel_ratio, most_sharpness)
+    fit(canvas, screen, sharpness)
+    scene.advance(session.game, session.lag(), screen, seconds)
+    scene.paint(pen, session.game, session.lag(), screen, sharpness)
+  }
+}
+
+fn screen_size() -> Screen {
+  (width, height) = Window.size()
+  Screen { width: F64(max(width, 1)), height: F64(max(height, 1)) }
+}
+
+// Setting a canvas's size wipes it, so this only does that when the window has changed.
+fn fit(canvas: HTMLCanvasElement, screen: Screen, sharpness: F64) {
+  width = (screen.width * sharpness).to_int_clamped(1, 16384)
+  height = (screen.height * sharpness).to_int_clamped(1, 16384)
+  if canvas.width != width { canvas.width = width }
+  if canvas.height != height { canvas.height = height }
+}
