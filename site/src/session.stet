@@ -1,4 +1,5 @@
 // The climb that's on the screen.
+import ./input
 import ./rules/builder { TowerNumber }
 import ./rules/game { Game, ticks_in_a_second }
 
@@ -24,6 +25,6 @@ pub fn pass_time(seconds: F64) {
   @ticks_owed += seconds * F64(ticks_in_a_second)
   while @ticks_owed >= 1.0 {
     @ticks_owed -= 1.0
-    @game.idle()
+    @game.advance(input.take_controls())
   }
 }

@@ -1,0 +1,53 @@
+// What the player is pressing, by key or by finger, gathered into the controls for a tick.
+import ./rules/climber { Stride }
+import ./rules/game { Controls }
+
+pub type Button = left | right | jump | turn | spin
+
+// A button may be held by two keys at once, so this has the button under each key or finger.
+var held = Map<Text, Button>()
+
+// A quick tap can begin and end between two ticks, so each press waits here for the next one.
+var pressed = Set<Button>()
+
+// Keys are known by where they are, so that W, A, S and D work with any layout.
+pub table button_for_key(code: Str) -> Button? {
+  "ArrowLeft" or "KeyA"          => :left
+  "ArrowRight" or "KeyD"         => :right
+  "ArrowUp" or "KeyW" or "Space" => :jump
+  "ArrowDown" or "KeyS"          => :turn
+  "KeyX" or "KeyE"               => :spin
+  else                           => none
+}
+
+// `source` names the key or the finger.
+pub fn press(source: Str, button: Button) {
+  @held[source] = button
+  @pressed.add(button)
+}
+
+pub fn release(source: Str) { _ = @held.swap_remove(source) }
+
+pub fn release_all() {
+  @held = Map()
+  @pressed = Set()
+}
+
+pub fn is_held(button: Button) -> Bool { @held.any((_, other) => other == button) }
+
+fn pull(button: Button) -> Int {
+  if is_held(button) or @pressed.has(button) { 1 } else { 0 }
+}
+
+// The controls for one tick, which use up the presses.
+pub fn take_controls() -> Controls {
+  stride = Stride {
+    heading: pull(:right) - pull(:left),
+    jumps: @pressed.has(:jump),
+    floats: is_held(:jump),
+  }
+
+  controls = Controls { stride, turns: @pressed.has(:turn), spins: @pressed.has(:spin) }
+  if @pressed.size > 0 { @pressed = Set() }
+  controls
+}
