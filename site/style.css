@@ -2,12 +2,24 @@
 
 @palette { color: #ffc94a; gray: cool }
 
+:root {
+  --font-heading: "Iowan Old Style", "Palatino Linotype", Palatino, Georgia, serif;
+  --radius: 12px;
+  --night: #06121c;
+  --water: #9fdcff;
+  --gold: #ffc94a;
+  --ink: #e9f4fb;
+  --faint: #a3bccd;
+  --glass: rgb(8 20 34 / 0.8);
+  --rule: rgb(159 220 255 / 0.2);
+}
+
 html,
 body {
   height: 100%;
   margin: 0;
   overflow: hidden;
-  background: #06121c;
+  background: var(--night);
 }
 
 .game,
@@ -16,4 +28,33 @@ body {
   inset: 0;
   width: 100%;
   height: 100%;
+}
+
+.game {
+  color: var(--ink);
+  outline: none;
+}
+
+h1,
+h2 {
+  margin: 0;
+  font-family: var(--font-heading);
+  font-weight: 400;
+}
+
+button.primary {
+  background: var(--gold);
+  color: #2b1c00;
+}
+
+.eyebrow {
+  margin: 0;
+  color: var(--water);
+  font-size: 0.78rem;
+  letter-spacing: 0.2em;
+  text-transform: uppercase;
+}
+
+@keyframes appear {
+  from { opacity: 0 }
 }

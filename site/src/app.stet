@@ -1,23 +1,34 @@
+// The page: a canvas that fills the window, with the words for each phase laid over it.
 import ./input
+import ./menus { PauseMenu, Title }
+import ./session
 import ./stage { Stage }
 
 view Page() {
   <main class="game dark" on.keydown={press_key(event)} on.keyup={input.release(event.code)}>
     <Stage/>
+    if session.phase == :title { <Title/> }
+    if session.phase == :paused { <PauseMenu/> }
   </main>
 }
 
 fn press_key(event: KeyEvent) {
-  if event.ctrl or event.meta or event.alt { return }
+  if session.phase != :climbing or event.ctrl or event.meta or event.alt { return }
+  if event.key == "Escape" {
+    event.prevent_default()
+    if not event.repeat { session.pause() }
+    return
+  }
+
   button = input.button_for_key(event.code) else return
   event.prevent_default()
-  if not event.repeat { input.press(event.code, button) }
+  if event.repeat { input.hold(event.code, button) } else { input.press(event.code, button) }
 }
 
-// A key that's let go in another window is never reported.
-task release_keys {
+// A key that's let go in another window is never reported, so leaving this one pauses the climb.
+task pause_when_away {
   loop {
     await Window.wait_for(["blur"])
-    input.release_all()
+    session.pause()
   }
 }

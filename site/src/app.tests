@@ -1,29 +1,84 @@
-import test_tabs { BrowserTab, open_tab, role, wait }
+import test_tabs { css, role, wait }
+import ./playing { begin, hold, is_her_at, open_tower }
 
 with test_tabs
 
-// At this size a pixel of the tower is a pixel of the screen, and the whole width is in view.
-fn open_tower() -> BrowserTab {
-  tab = open_tab("/")
-  tab.resize(1000, 560)
-  wait(2s)
-  tab
-}
+// In tower 1 she starts at 284, and the first step is 48 up, from 344 to 448.
+const start = 284.0
 
-// Whether her yellow coat shows over this place on the ground, which is 450 pixels down the screen.
-fn is_her_at(tab: BrowserTab, x: F64) -> Bool {
-  color = tab.color_at(role(:img), 60.0 + x, 450.0 - 12.0)
-  color.r > 220 and color.g > 150 and color.b < 100
+test "she waits for the climb to begin, and Space begins it without a jump" {
+  tab = open_tower()
+  hold(tab, "left", 500ms)
+  expect is_her_at(tab, start) and tab.is_visible("Begin the climb")
+  tab.press("space")
+  wait(300ms)
+  expect is_her_at(tab, start) and not tab.is_visible("Begin the climb")
 }
 
 test "she walks while a key is held, and stops when it's let go" {
-  tab = open_tower()
-  expect is_her_at(tab, 284.0)
-  tab.key_down("left")
-  wait(1s)
-  tab.key_up("left")
-  wait(1s)
+  tab = begin()
+  hold(tab, each("left", "a"), 1s)
+  wait(500ms)
 
   // A second of running takes her 60 ticks of 3.2 pixels.
-  expect is_her_at(tab, 284.0 - 192.0) and not is_her_at(tab, 284.0)
+  expect is_her_at(tab, start - 192.0) and not is_her_at(tab, start)
+}
+
+test "she lands on the step that the water shows" {
+  tab = begin()
+  tab.press("space")
+  hold(tab, "right", 500ms)
+  wait(1s)
+  expect is_her_at(tab, start + 96.0, y: 48.0)
+}
+
+test "Escape pauses her in mid-air, and lets go of the keys" {
+  tab = begin()
+  tab.press("space")
+  wait(350ms)
+  tab.key_down("left")
+  tab.press("escape")
+  wait(2s)
+  expect tab.is_visible("Paused in tower 1") and is_her_at(tab, start, y: 95.0)
+  tab.key_up("left")
+  tab.press("escape")
+  wait(1s)
+  expect tab.count(role(:dialog)) == 0 and is_her_at(tab, start)
+}
+
+test "leaving the tab pauses the climb" {
+  tab = begin()
+  tab.hide()
+  tab.show()
+  expect tab.is_visible("Keep climbing")
+}
+
+test "Start again puts her back at the foot of the tower" {
+  tab = begin()
+  hold(tab, "left", 500ms)
+  tab.press("escape")
+  tab.click("Start again")
+  wait(300ms)
+  expect is_her_at(tab, start) and tab.count(role(:dialog)) == 0
+}
+
+test "another tower can be chosen, and a reload keeps it" {
+  tab = begin()
+  tab.press("escape")
+  for wrong in ["", "0", "1000", "two"] {
+    tab.type(role(:field), wrong)
+    expect tab.is_disabled("Go there")
+  }
+
+  tab.type(role(:field), "999")
+  tab.click("Go there")
+  wait(200ms)
+  expect not is_her_at(tab, start)
+  tab.reload()
+  expect tab.address() == "/?tower=999" and tab.texts(css(".title .eyebrow")) == ["Tower 999"]
+}
+
+test "an address with no such tower opens the first" {
+  tab = open_tower(each("/?tower=0", "/?tower=1000", "/?tower=x"))
+  expect tab.texts(css(".title .eyebrow")) == ["Tower 1"]
 }

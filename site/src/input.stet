@@ -21,8 +21,10 @@ pub table button_for_key(code: Str) -> Button? {
 }
 
 // `source` names the key or the finger.
+pub fn hold(source: Str, button: Button) { @held[source] = button }
+
 pub fn press(source: Str, button: Button) {
-  @held[source] = button
+  hold(source, button)
   @pressed.add(button)
 }
 

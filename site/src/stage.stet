@@ -12,6 +12,7 @@ const most_sharpness = 2.0
 
 pub view Stage() {
   <canvas
+    key={session.round}
     role="img"
     aria-label="The tower, where only water and the climber can be seen"
     on.mount={await run(element)}
@@ -21,10 +22,10 @@ pub view Stage() {
 fn run(canvas: HTMLCanvasElement) {
   pen = canvas.get_context("2d") else return
   var scene = Scene(session.game, screen_size())
-  var last_frame = await Window.next_frame()
+  var last_frame: F64? = none
   loop {
     now = await Window.next_frame()
-    seconds = min((now - last_frame) / 1000.0, longest_frame_seconds)
+    seconds = min((now - (last_frame else now)) / 1000.0, longest_frame_seconds)
     last_frame = now
     session.pass_time(seconds)
 
