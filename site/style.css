@@ -31,6 +31,7 @@ body {
 }
 
 .game {
+  --secondary: rgb(159 220 255 / 0.12);
   color: var(--ink);
   outline: none;
 }

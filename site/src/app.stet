@@ -1,4 +1,5 @@
 // The page: a canvas that fills the window, with the words for each phase laid over it.
+import ./hud { Hud }
 import ./input
 import ./menus { PauseMenu, Title }
 import ./session
@@ -8,6 +9,7 @@ view Page() {
   <main class="game dark" on.keydown={press_key(event)} on.keyup={input.release(event.code)}>
     <Stage/>
     if session.phase == :title { <Title/> }
+    if session.phase is :climbing | :paused { <Hud/> }
     if session.phase == :paused { <PauseMenu/> }
   </main>
 }

@@ -73,3 +73,4 @@ h1 em { color: var(--water) }
 }
 
 .pause label { flex: 1 }
+.pause form button { align-self: end; margin: 0 }

@@ -8,8 +8,9 @@ const trickle_speed = 150
 // A drop clings to the end of a step, so it leaves more slowly than it ran.
 const drip_speed = 30
 
-// `goes_right` is the way that it takes along a level step.
-pub data Drop { body: Body, goes_right: Bool }
+// `goes_right` is the way that it takes along a level step. It `is_flung` from a spin until it
+// lands.
+pub data Drop { body: Body, goes_right: Bool, is_flung: Bool = false }
 
 pub fn Drop.is_running(self) -> Bool { @body.ground is not none }
 
@@ -24,6 +25,7 @@ pub fn Drop.advance(edit self, steps: [Step]) {
   claim is_solid_move(steps, old @body, @body)
 
   if @body.ground is some(index) {
+    @is_flung = false
     way = @way_along(steps[index])
     ran = @body.moved(steps, way * trickle_speed, -gravity)
     @body = if ran.ground is none {

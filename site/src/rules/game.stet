@@ -26,6 +26,7 @@ pub type Game {
   pub readonly visited: Set<Int>,
   pub readonly landings_on_faith: List<Landing> = [],
   pub readonly last_step: Int = 0,
+  pub readonly empty_spin_at: Int? = none,
   path: List<Point> = [],
 }
   // She never stands on thin air, and water never marks a place where she couldn't stand.
@@ -78,6 +79,7 @@ pub fn Game.advance(edit self, controls: Controls) {
   @follow_her()
 
   if controls.turns { @water.turn_umbrella(@climber.body) }
+  if controls.spins and @water.umbrella.held == 0 { @empty_spin_at = @now }
   if controls.spins { @water.start_spin() }
   @water.spin(@climber)
   @idle()

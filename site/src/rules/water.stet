@@ -93,9 +93,11 @@ pub fn Water.meet_umbrella(edit self, holder: Body, now: Int) {
   }
 }
 
+// A spin's own drops go past, or the nearest would come straight back in and show her nothing.
 fn is_hitting_umbrella(drop: Drop, holder: Body) -> Bool {
   above_rim = drop.body.y - holder.y - rim_height
   drop.is_falling()
+    and not drop.is_flung
     and (drop.body.x - holder.x).abs() <= rim_radius
     and -rim_depth / 3 <= above_rim <= rim_depth * 2 / 3
 }
@@ -139,5 +141,5 @@ fn thrown_drop(climber: Climber, place: Int) -> Drop {
   body = Body(climber.body.x, climber.body.y + rim_height, dx, dy: 580 - range / 5)
 
   // Neighbors run opposite ways, so that between them they find both ends of a step.
-  Drop { body, goes_right: rank % 2 == 0 }
+  Drop { body, goes_right: rank % 2 == 0, is_flung: true }
 }

@@ -48,6 +48,18 @@ test "a full umbrella overflows, is good for two spins, and then rights itself" 
   expect (water.umbrella.held, water.drops.size) == (0, 40) and not water.umbrella.is_upturned
 }
 
+test "none of a spin's drops falls back into the umbrella" {
+  var water = after_drips(20, true)
+  water.start_spin()
+  for now in 0..90 {
+    water.spin(under_leak)
+    water.flow(ground, now)
+    water.meet_umbrella(under_leak.body, now)
+  }
+
+  expect (water.umbrella.held, water.umbrella.caught) == (2, 20)
+}
+
 test "turning the umbrella back spills what it held" {
   var water = after_drips(5, true)
   water.turn_umbrella(under_leak.body)

@@ -1,0 +1,85 @@
+header {
+  position: absolute;
+  inset: 0 0 auto;
+  display: grid;
+  grid-template: "storey figures buttons" / 1fr auto auto;
+  gap: 0.3rem 1.2rem;
+  align-items: center;
+  padding: 0.9rem clamp(1rem, 2.5vw, 2rem) 2rem;
+  background: linear-gradient(rgb(4 11 19 / 0.9) 35%, transparent);
+  animation: appear 0.6s;
+  user-select: none;
+}
+
+p { margin: 0 }
+h1 { font-size: 1.6rem }
+
+.storey {
+  grid-area: storey;
+  animation: appear 1.2s;
+}
+
+.figures {
+  display: flex;
+  grid-area: figures;
+  gap: 1.3rem;
+  font-size: 0.95rem;
+  font-variant-numeric: tabular-nums;
+  white-space: nowrap;
+}
+
+.figures p {
+  display: flex;
+  align-items: center;
+  gap: 0.4rem;
+}
+
+.buttons {
+  display: flex;
+  grid-area: buttons;
+}
+
+.water { color: var(--water) }
+.faith { color: var(--gold) }
+.count { min-width: 4.1em }
+
+/* The notch in the middle marks one spin's worth of water. */
+.gauge {
+  display: flex;
+  width: 5.5rem;
+  height: 0.5rem;
+  overflow: hidden;
+  border-radius: 1rem;
+  background: var(--rule);
+  mask: linear-gradient(to right, #000 48%, transparent 0 52%, #000 0);
+}
+
+.gauge span { background: var(--water) }
+
+.hints {
+  position: absolute;
+  inset: auto 1rem 1.5rem;
+  display: flex;
+  justify-content: center;
+  pointer-events: none;
+}
+
+.hint {
+  display: flex;
+  align-items: center;
+  gap: 0.7rem;
+  min-height: 2.9rem;
+  padding: 0.5rem 1.1rem;
+  border: 1px solid var(--rule);
+  border-radius: 14px;
+  background: var(--glass);
+  font-size: 1rem;
+  animation: appear 0.4s;
+}
+
+@media (max-width: 680px) {
+  header { grid-template: "storey buttons" "figures figures" / 1fr auto }
+  h1 { font-size: 1.3rem }
+  .figures { justify-content: space-between; gap: 0.5rem }
+  .hint { font-size: 0.9rem }
+}

@@ -1,0 +1,61 @@
+// The figures and hints that are laid over a climb.
+import icons { Icon }
+import ./input { Button }
+import ./keys { Cap }
+import ./rules/game { ticks_in_a_second }
+import ./rules/hints { Hint, hint_for }
+import ./rules/storeys { Storey }
+import ./rules/umbrella { capacity }
+import ./session
+
+pub fn clock_text(ticks: Int) -> Text {
+  seconds = ticks / ticks_in_a_second
+  "{seconds / 60}:{(seconds % 60).zero_pad(2)}"
+}
+
+expect [0, 59, 60, 3599, 3600, 216_000].map(clock_text)
+  == ["0:00", "0:00", "0:01", "0:59", "1:00", "60:00"]
+
+table button_for(hint: Hint) -> Button? {
+  :jump or :float                               => :jump
+  :turn_over or :turn_back or :nothing_to_throw => :turn
+  :spin                                         => :spin
+  :fill                                         => none
+}
+
+pub view Hud() {
+  live storey = session.game.storey()
+  live held = session.game.water.umbrella.held
+  live on_faith = session.game.landings_on_faith.size
+  live clock = clock_text(session.game.climb_ticks)
+  live hint = hint_for(session.game)
+
+  <header>
+    <div class="storey" key={@storey.name}>
+      <p class="eyebrow">"Storey {Int(@storey) + 1} of {Storey.all.size}"</p>
+      <h1>{@storey.title}</h1>
+    </div>
+    <div class="figures">
+      <p class="water">
+        <Icon name={icons.droplet}/>
+        <span class="gauge"><span style.width="{100 * @held / capacity}%"></span></span>
+        <span class="count">{@held.with_noun("drop", "drops")}</span>
+      </p>
+      <p class="faith"><Icon name={icons.sparkle}/>"{@on_faith} on faith"</p>
+      <p role="timer">{@clock}</p>
+    </div>
+    <div class="buttons">
+      <button class="ghost icon" aria-label="Pause" on.click={session.pause()}>
+        <Icon name={icons.pause}/>
+      </button>
+    </div>
+  </header>
+  <div class="hints" role="status">
+    if @hint is some(hint) {
+      <p class="hint" key={hint.name}>
+        if button_for(hint) is some(button) { <Cap button={button}/> }
+        <span class="words">{hint.text}</span>
+      </p>
+    }
+  </div>
+}

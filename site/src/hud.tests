@@ -1,0 +1,57 @@
+import test_tabs { BrowserTab, css, role, wait }
+import ./playing { begin, hold }
+
+with test_tabs
+
+fn drops_shown(tab: BrowserTab) -> Int {
+  (number, _) = tab.texts(css(".water .count"))[0].cut(' ')
+  number.to_int() else panic("the count begins with a number")
+}
+
+test "a climb begins with nothing counted, and the clock stops while it's paused" {
+  tab = begin()
+  expect tab.texts(css(".storey p, .storey h1")) == ["Storey 1 of 5", "The Cistern"]
+  expect tab.texts(css(".figures p")) == ["0 drops", "0 on faith", "0:00"]
+  expect tab.is_visible("Wherever water runs, there's a step. Jump up.")
+  wait(2100ms)
+  tab.click("Pause")
+  wait(3s)
+  tab.click("Keep climbing")
+  expect tab.texts(role(:timer)) == ["0:02"]
+}
+
+test "the umbrella fills under a drip, and each spin takes 18 drops from the count" {
+  tab = begin()
+
+  // Water pours off the end of the first step, 60 pixels to her right.
+  hold(tab, "right", 250ms)
+  tab.press("down")
+  wait(6s)
+  expect drops_shown(tab) == 36
+  expect tab.attribute(css(".gauge span"), "style") == "width: 100%;"
+  expect tab.is_visible("Spin at the edge, and watch where the water lands.")
+
+  hold(tab, "left", 1s)
+  tab.press("x")
+  wait(1500ms)
+  expect drops_shown(tab) == 18
+  tab.press("x")
+  wait(1500ms)
+  expect drops_shown(tab) == 0
+}
+
+test "a spin with an empty umbrella says why nothing happened" {
+  tab = begin()
+  tab.press("x")
+  wait(200ms)
+  expect tab.has_text(role(:status), "There's nothing to throw.")
+}
+
+test "holding the key turns the umbrella over once, and not at each repeat" {
+  tab = begin()
+  tab.key_down("down")
+  wait(200ms)
+  tab.key_repeat("down")
+  wait(200ms)
+  expect tab.is_visible("Stand under a drip to fill the umbrella.")
+}
