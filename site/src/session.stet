@@ -71,4 +71,8 @@ fn tick() {
   }
 
   @game.advance(input.take_controls())
+  if @phase == :climbing and @game.is_won() {
+    input.release_all()
+    @phase = :summit
+  }
 }

@@ -1,7 +1,8 @@
 // The canvas, and the loop that runs once for each frame.
 import browser
 import ./paint/camera { Screen }
-import ./paint/scene { Scene }
+import ./paint/framing
+import ./paint/scene { Scene, Shot }
 import ./session
 
 // A hidden tab gets no frames, so a long gap counts as a short one.
@@ -21,7 +22,7 @@ pub view Stage() {
 
 fn run(canvas: HTMLCanvasElement) {
   pen = canvas.get_context("2d") else return
-  var scene = Scene(session.game, screen_size())
+  var scene = Scene { camera: current_shot().target }
   var last_frame: F64? = none
   loop {
     now = await Window.next_frame()
@@ -29,12 +30,23 @@ fn run(canvas: HTMLCanvasElement) {
     last_frame = now
     session.pass_time(seconds)
 
-    screen = screen_size()
+    shot = current_shot()
     sharpness = min(window.device_pixel_ratio, most_sharpness)
-    fit(canvas, screen, sharpness)
-    scene.advance(session.game, session.lag(), screen, seconds)
-    scene.paint(pen, session.game, session.lag(), screen, sharpness)
+    fit(canvas, shot.screen, sharpness)
+    scene.advance(session.game, shot, seconds)
+    scene.paint(pen, session.game, shot, sharpness)
   }
+}
+
+fn current_shot() -> Shot {
+  (screen, lag) = (screen_size(), session.lag())
+  target = match session.phase {
+    :title => framing.beside_title(session.game, screen)
+    :climbing | :paused => framing.on_her(session.game, lag, screen)
+    :summit => framing.whole_tower(session.game, screen)
+  }
+
+  Shot { screen, target, lag }
 }
 
 fn screen_size() -> Screen {

@@ -80,9 +80,10 @@ fn add_teardrop(pen: Pen, x: F64, y: F64, body: Body) {
   (dx, dy) = (pixels(body.dx), pixels(body.dy))
   heading = dy.atan2(dx)
   tail = 3.0 + 1.7 * dx.hypot(dy)
-  pen.move_to(x - tail * heading.cos(), y - tail * heading.sin())
+  (tip_x, tip_y) = (x - tail * heading.cos(), y - tail * heading.sin())
+  pen.move_to(tip_x, tip_y)
   pen.arc(x, y, 1.7, heading - pi / 2.0, heading + pi / 2.0)
-  pen.close_path()
+  pen.line_to(tip_x, tip_y)
 }
 
 // A ring and a crown of spray. The spray is only for show, and is gone before it could land.

@@ -1,50 +1,99 @@
 // Puts a frame together, and keeps what has to carry over from one frame to the next.
 import browser
 import ../rules/game { Game, ticks_in_a_second }
-import ./brush { Pen }
-import ./camera { Camera, Screen, drawn_at, easing, following }
+import ./brush { Pen, fade }
+import ./camera { Bounds, Camera, Screen, easing, mix, pixels }
+import ./dawn { paint_dawn }
 import ./drips { paint_leaks, paint_water }
+import ./faith { paint_landing, paint_sparkle }
 import ./figure { Pose, paint_climber }
+import ./masonry { paint_tower }
 import ./night { paint_dark, paint_mist, paint_pool }
 
-pub data Scene { camera: Camera, pose: Pose = Pose {} }
+// She has the roof to herself for a moment, and then daylight takes this long to reach the ground.
+const pause_on_roof_seconds = 0.7
+const daybreak_seconds = 4.5
 
-pub fn Scene.new(game: Game, screen: Screen) -> Scene {
-  Scene { camera: on_her(game, 0.0, screen) }
-}
+// What a frame is drawn from. `target` is where the camera is heading.
+pub data Shot { screen: Screen, target: Camera, lag: F64 }
 
-fn on_her(game: Game, lag: F64, screen: Screen) -> Camera {
-  (x, y) = drawn_at(game.climber.body, lag)
-  following(x, y, game.climber.facing, screen)
-}
+pub data Scene { camera: Camera, pose: Pose = Pose {}, seconds_on_roof: F64 = 0.0 }
 
-pub fn Scene.advance(edit self, game: Game, lag: F64, screen: Screen, seconds: F64) {
-  @camera = @camera.toward(on_her(game, lag, screen), easing(3.5, seconds))
+pub fn Scene.advance(edit self, game: Game, shot: Shot, seconds: F64) {
   @pose.advance(game, seconds)
+  if game.is_won() { @seconds_on_roof += seconds }
+
+  // The camera pulls back slowly at daybreak, to keep pace with the light.
+  rate = if game.is_won() { 3.5 * @daylight().powi(2) + 0.12 } else { 3.5 }
+  @camera = @camera.toward(shot.target, easing(rate, seconds))
+}
+
+// This is 0 all through the climb, and 1 once the whole tower is lit.
+fn Scene.daylight(self) -> F64 {
+  ((@seconds_on_roof - pause_on_roof_seconds) / daybreak_seconds).clamp(0.0, 1.0)
 }
 
 // `sharpness` is how many of the canvas's pixels there are to one of the screen's.
-pub fn Scene.paint(self, pen: Pen, game: Game, lag: F64, screen: Screen, sharpness: F64) {
-  view = @camera.bounds(screen)
+pub fn Scene.paint(self, pen: Pen, game: Game, shot: Shot, sharpness: F64) {
+  view = @camera.bounds(shot.screen)
   scale = @camera.zoom * sharpness
   pen.set_transform(scale, 0, 0, -scale, -view.left * scale, view.top * scale)
   pen.line_cap = :round
   pen.line_join = :round
 
-  seconds = (F64(game.now) - lag) / F64(ticks_in_a_second)
-  paint_dark(pen, view)
-  paint_mist(pen, view, seconds)
-  if view.bottom < 0.0 { @paint_reflection(pen, game, lag, seconds) }
-  paint_pool(pen, view, seconds)
+  now = F64(game.now) - shot.lag
+  seconds = now / F64(ticks_in_a_second)
+  if @daylight() < 1.0 { @paint_night(pen, view, game, shot.lag, seconds) }
+  if @daylight() > 0.0 { @paint_day(pen, view, game, seconds) }
   paint_leaks(pen, view, game.tower.leaks, game.now)
-  paint_climber(pen, game, @pose, lag, seconds)
-  paint_water(pen, view, game.water, game.now, lag)
+  paint_water(pen, view, game.water, game.now, shot.lag)
+  paint_climber(pen, game, @pose, shot.lag, seconds)
+  if game.landings_on_faith.last() is some(latest) {
+    paint_sparkle(pen, latest, now - F64(latest.tick))
+  }
+
+  if @daylight() > 0.0 { @paint_landings(pen, game) }
 }
 
-fn Scene.paint_reflection(self, pen: Pen, game: Game, lag: F64, seconds: F64) {
+fn Scene.paint_night(self, pen: Pen, view: Bounds, game: Game, lag: F64, seconds: F64) {
+  paint_dark(pen, view)
+  paint_mist(pen, view, seconds)
+  if view.bottom > 0.0 { return }
+
+  // Her reflection wavers in the pool.
   pen.save()
   pen.transform(1, 0, 0.06 * (seconds * 2.0).sin_full_range(), -0.8, 0, 0)
   pen.global_alpha = 0.7
   paint_climber(pen, game, @pose, lag, seconds)
   pen.restore()
+  paint_pool(pen, view, seconds)
+}
+
+// The height down to which the light has come. It starts slowly, while the camera is still close.
+fn Scene.lit_down_to(self, game: Game) -> F64 {
+  mix(pixels(game.tower.height()) + 230.0, -100.0, @daylight().pow(1.5))
+}
+
+fn Scene.paint_day(self, pen: Pen, view: Bounds, game: Game, seconds: F64) {
+  paint_dawn(pen, view, pixels(game.tower.height()), min(@daylight() * 1.5, 1.0), seconds)
+  edge = @lit_down_to(game)
+  pen.save()
+  pen.begin_path()
+  pen.rect(view.left, edge, view.right - view.left, max(view.top - edge, 0.0))
+  pen.clip()
+  paint_tower(pen, view, game.tower, seconds)
+  if @daylight() < 1.0 {
+    pen.fill_style =
+      fade(pen, edge, "rgb(255 236 190 / 0.85)", edge + 110.0, "rgb(255 220 160 / 0)")
+    pen.fill_rect(-52, edge, 984, 110)
+  }
+
+  pen.restore()
+}
+
+fn Scene.paint_landings(self, pen: Pen, game: Game) {
+  for index, landing in game.landings_on_faith {
+    if pixels(landing.place.y) < @lit_down_to(game) { continue }
+    paint_landing(pen, landing, index + 1, 1.0 / @camera.zoom)
+  }
 }

@@ -14,7 +14,7 @@ pub data Controls { stride: Stride = Stride {}, turns: Bool = false, spins: Bool
 pub data Point { x: Int, y: Int }
 
 // A first landing on a step, with no water showing at her feet. `path` is the jump that led there.
-pub data Landing { step: Int, place: Point, path: List<Point> }
+pub data Landing { step: Int, place: Point, tick: Int, path: List<Point> }
 
 pub type Game {
   pub readonly tower: Tower,
@@ -91,7 +91,7 @@ fn Game.follow_her(edit self) {
   @path.push(place)
   step = @climber.body.ground else return
   if not @visited.has(step) and not @water.wetness.shows_near(@climber.body, @now) {
-    @landings_on_faith.push(Landing { step, place, path: @path })
+    @landings_on_faith.push(Landing { step, place, tick: @now, path: @path })
   }
 
   @visited.add(step)
