@@ -30,6 +30,8 @@ body {
   height: 100%;
 }
 
+.game > canvas { touch-action: none }
+
 .game {
   --secondary: rgb(159 220 255 / 0.12);
   color: var(--ink);

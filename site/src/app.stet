@@ -2,6 +2,8 @@
 import ./hud { Hud }
 import ./input
 import ./menus { PauseMenu, Title }
+import ./pad { Pad }
+import ./results { Results }
 import ./session
 import ./stage { Stage }
 
@@ -10,7 +12,9 @@ view Page() {
     <Stage/>
     if session.phase == :title { <Title/> }
     if session.phase is :climbing | :paused { <Hud/> }
+    if session.phase == :climbing { <Pad/> }
     if session.phase == :paused { <PauseMenu/> }
+    if session.phase == :summit { <Results/> }
   </main>
 }
 

@@ -25,13 +25,13 @@ h1 { font-size: 1.6rem }
   gap: 1.3rem;
   font-size: 0.95rem;
   font-variant-numeric: tabular-nums;
-  white-space: nowrap;
 }
 
 .figures p {
   display: flex;
   align-items: center;
   gap: 0.4rem;
+  white-space: nowrap;
 }
 
 .buttons {
@@ -81,5 +81,16 @@ h1 { font-size: 1.6rem }
   header { grid-template: "storey buttons" "figures figures" / 1fr auto }
   h1 { font-size: 1.3rem }
   .figures { justify-content: space-between; gap: 0.5rem }
+  .gauge { width: 3.6rem }
   .hint { font-size: 0.9rem }
+}
+
+/* The pad takes the bottom corners of a touch screen. */
+@media (pointer: coarse) {
+  .hints { inset: auto 170px 0.8rem }
+  .hint { font-size: 0.85rem }
+}
+
+@media (pointer: coarse) and (orientation: portrait) {
+  .hints { inset: 6.4rem 1rem auto }
 }

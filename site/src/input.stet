@@ -35,6 +35,8 @@ pub fn release_all() {
   @pressed = Set()
 }
 
+pub fn is_down(source: Str) -> Bool { @held.has(source) }
+
 pub fn is_held(button: Button) -> Bool { @held.any((_, other) => other == button) }
 
 fn pull(button: Button) -> Int {

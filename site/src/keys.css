@@ -16,7 +16,7 @@
 .for-touch { display: none }
 .does-turn .for-touch { rotate: 180deg }
 
-@media (any-pointer: coarse) and (hover: none) {
+@media (pointer: coarse) {
   .for-keys { display: none }
   .for-touch { display: flex }
 }

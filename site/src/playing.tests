@@ -57,32 +57,61 @@ pub fn climb_to_roof(tab: BrowserTab) -> Game {
 // Some frames for which the same keys are held.
 data Spell { keys: List<Text>, frames: Int }
 
-// The autopilot plays as the page will be played, with three ticks to each frame.
+// She first fills the umbrella at the foot of the stairs, walks off, spins once and spills the
+// rest.
+const opening: List<Spell> = [
+  Spell { keys: ["right"], frames: 5 },
+  Spell { keys: ["down"], frames: 110 },
+  Spell { keys: ["left"], frames: 12 },
+  Spell { keys: ["x"], frames: 10 },
+  Spell { keys: ["down"], frames: 1 },
+]
+
 fn plan_climb() -> (List<Spell>, Game) {
   var game = Game(builder.build(1))
-  for _ in 0..240 { game.idle() }
+
+  // The water has had its head start, and 200 ms on the title. Its timing decides where the
+  // drops go that bounce off her umbrella.
+  for _ in 0..240 + 12 { game.idle() }
   var spells: List<Spell> = [Spell { keys: [], frames: 0 }]
+  for spell in opening {
+    for _ in 0..spell.frames { play_frame(edit game, edit spells, spell.keys) }
+  }
+
   while not game.is_won() {
     expect game.now < 9000
-    stride = next_stride(game)
-
-    // One long press of Space both jumps and floats.
-    was_held = spells[spells.size - 1].keys.has("space")
-    jumps = stride.jumps and not was_held
-    floats = jumps or (stride.floats and was_held)
-    for tick in 0..3 {
-      game.advance(Controls { stride: Stride { ..stride, jumps: jumps and tick == 0, floats } })
-    }
-
-    var keys = List<Text>()
-    if stride.heading != 0 {
-      keys.push(if stride.heading < 0 { "left" } else { "right" })
-    }
-
-    if floats { keys.push("space") }
-    if keys != spells[spells.size - 1].keys { spells.push(Spell { keys, frames: 0 }) }
-    spells[spells.size - 1].frames += 1
+    keys = autopilot_keys(game, spells[spells.size - 1].keys.has("space"))
+    play_frame(edit game, edit spells, keys)
   }
 
   (spells, game)
+}
+
+// One long press of Space both jumps and floats, so it's let go before the next jump.
+fn autopilot_keys(game: Game, is_space_down: Bool) -> List<Text> {
+  stride = next_stride(game)
+  var keys = List<Text>()
+  if stride.heading != 0 {
+    keys.push(if stride.heading < 0 { "left" } else { "right" })
+  }
+
+  if (if is_space_down { stride.floats } else { stride.jumps }) { keys.push("space") }
+  keys
+}
+
+// Plays as the page will be played, with three ticks to each frame.
+fn play_frame(edit game: Game, edit spells: List<Spell>, keys: [Text]) {
+  pressed = keys.filter(key => not spells[spells.size - 1].keys.has(key))
+  heading = if keys.has("left") { -1 } else if keys.has("right") { 1 } else { 0 }
+  stride = Stride { heading, floats: keys.has("space") }
+  game.advance(Controls {
+    stride: Stride { ..stride, jumps: pressed.has("space") },
+    turns: pressed.has("down"),
+    spins: pressed.has("x"),
+  })
+
+  for _ in 0..2 { game.advance(Controls { stride }) }
+
+  if keys != spells[spells.size - 1].keys { spells.push(Spell { keys, frames: 0 }) }
+  spells[spells.size - 1].frames += 1
 }

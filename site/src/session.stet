@@ -1,6 +1,7 @@
 // The climb that's on the screen, and how far along it is.
 import router
 import ./input
+import ./paint/framing { Focus }
 import ./rules/builder { TowerNumber, tower_count }
 import ./rules/game { Game, ticks_in_a_second }
 
@@ -12,6 +13,7 @@ pub type Phase = title | climbing | paused | summit
 pub var phase = Phase.title
 pub var number = number_in_address()
 pub var game = new_game(number_in_address())
+pub var focus = Focus.tower
 
 // This counts the games, so that whatever belongs to one can start over with the next.
 pub var round = 0
@@ -34,6 +36,7 @@ fn new_game(tower_number: TowerNumber) -> Game {
 pub fn start(tower_number: TowerNumber) {
   @number = tower_number
   @game = new_game(tower_number)
+  @focus = :tower
   @round += 1
   router.replace("?tower={tower_number}")
   climb()
@@ -50,6 +53,8 @@ pub fn pause() {
   input.release_all()
   if @phase == :climbing { @phase = :paused }
 }
+
+pub fn look_at(subject: Focus) { @focus = subject }
 
 // How far behind the rules to draw, in ticks.
 pub fn lag() -> F64 { 1.0 - @ticks_owed }

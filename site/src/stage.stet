@@ -43,7 +43,7 @@ fn current_shot() -> Shot {
   target = match session.phase {
     :title => framing.beside_title(session.game, screen)
     :climbing | :paused => framing.on_her(session.game, lag, screen)
-    :summit => framing.whole_tower(session.game, screen)
+    :summit => framing.beside_results(session.game, session.focus, screen)
   }
 
   Shot { screen, target, lag }

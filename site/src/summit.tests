@@ -1,4 +1,4 @@
-import test_tabs { BrowserTab, TestColor, role, wait }
+import test_tabs { BrowserTab, TestColor, css, role, wait }
 import ./playing { begin, climb_to_roof }
 import ./rules/game { Game, Point }
 import ./rules/steps { px }
@@ -44,14 +44,46 @@ fn expect_whole_staircase(tab: BrowserTab, game: Game) {
 }
 
 fn expect_a_star_for_each_landing(tab: BrowserTab, game: Game) {
-  // These are the steps that no water reaches in tower 1, if she never spins.
-  dry_steps = [10, 12, 13, 15, 24, 27, 28, 29, 30, 32, 33, 34, 37, 38, 39, 41, 42, 43, 44]
+  // No leak reaches these steps in tower 1. Nor step 37, but her umbrella happens to shed a drop
+  // on that.
+  dry_steps = [10, 12, 13, 15, 24, 27, 28, 29, 30, 32, 33, 34, 38, 39, 41, 42, 43, 44]
   expect game.landings_on_faith.map(landing => landing.step) == dry_steps
   for landing in game.landings_on_faith {
     expect is_gold(color_by_day(tab, landing.place, lift: 15.0))
   }
 
   expect not is_gold(color_by_day(tab, Point { x: 356 * px, y: 48 * px }, lift: 15.0))
+}
+
+fn expect_results(tab: BrowserTab, game: Game) {
+  expect game.climb_ticks / 60 == 64
+  expect tab.texts(css(".results dt")) == ["On faith", "Time", "Caught", "Flung"]
+  expect tab.texts(css(".results dd")) == ["18", "1:04", "36", "18"]
+  expect tab.texts(css(".name"))[0] == "The Belfry"
+  stars = [1, 2, 3, 4, 5].map(row => tab.texts(css("li:nth-child({row}) .star")).join(" "))
+  expect stars == ["13 14 15 16 17 18", "6 7 8 9 10 11 12", "5", "1 2 3 4", ""]
+}
+
+// A closer look puts the landing in the middle of the free space, with its star just over it.
+fn expect_closer_look(tab: BrowserTab, game: Game) {
+  expect not tab.is_visible("Whole tower")
+  tab.click("Landing 5")
+  wait(2500ms)
+  expect is_gold(tab.color_at(role(:img), 300.0, 280.0 - 22.0))
+  expect tab.color_at(role(:img), 305.0, 290.0).r > 150
+
+  tab.click("Whole tower")
+  wait(2500ms)
+  expect_whole_staircase(tab, game)
+}
+
+fn expect_fresh_start(tab: BrowserTab) {
+  tab.click("Landing 18")
+  tab.click("Next tower")
+  wait(200ms)
+  expect tab.address() == "/?tower=2" and not tab.is_visible("Next tower")
+  expect tab.texts(css(".figures p")) == ["0 drops", "0 on faith", "0:00"]
+  expect brightness(tab.color_at(role(:img), 20.0, 200.0)) < 120
 }
 
 // The climb is slow to play, so this one test looks at everything that comes after it.
@@ -65,4 +97,7 @@ test "at the top the whole staircase appears, with every landing made on faith" 
   wait(2500ms)
   expect_whole_staircase(tab, game)
   expect_a_star_for_each_landing(tab, game)
+  expect_results(tab, game)
+  expect_closer_look(tab, game)
+  expect_fresh_start(tab)
 }

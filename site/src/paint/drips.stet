@@ -13,9 +13,11 @@ import ./camera { Bounds, drawn_at, pixels }
 const bright = "rgb(205 240 255)"
 const halo = "rgb(60 160 255 / 0.16)"
 
-pub fn paint_water(pen: Pen, view: Bounds, water: Water, now: Int, lag: F64) {
+pub fn paint_water(pen: Pen, view: Bounds, water: Water, now: Int, lag: F64, is_dark: Bool) {
   pen.save()
-  pen.global_composite_operation = :lighter
+
+  // In the dark, water adds to the light. On sunlit stone that would turn it white, like snow.
+  if is_dark { pen.global_composite_operation = :lighter }
   paint_wetness(pen, view, water.wetness, now)
   paint_drops(pen, view, water.drops, lag)
   for splash in water.splashes {

@@ -1,12 +1,16 @@
 // Where the camera should be on the title, during the climb and at the top.
 import ../rules/game { Game }
 import ../rules/steps { tower_width }
+import ../rules/storeys { Storey }
 import ./camera { Bounds, Camera, Screen, drawn_at, following, pixels }
 
-// summit.css gives the results this much of the window: a column, or on a tall screen a share of
+// results.css gives the results this much of the window: a column, or on a tall screen a share of
 // its height.
 const panel_width = 400.0
 const panel_share = 0.42
+
+// What the player is looking at, once the tower can be seen.
+pub type Focus = tower | storey(Storey) | landing(Int)
 
 pub fn on_her(game: Game, lag: F64, screen: Screen) -> Camera {
   (x, y) = drawn_at(game.climber.body, lag)
@@ -24,9 +28,28 @@ pub fn beside_title(game: Game, screen: Screen) -> Camera {
   Camera { ..camera, x: min(camera.x, pixels(game.climber.body.x) - clear_of_words / camera.zoom) }
 }
 
-pub fn whole_tower(game: Game, screen: Screen) -> Camera {
-  top = pixels(game.tower.height()) + 250.0
-  fitting(Bounds { left: -90.0, right: pixels(tower_width) + 90.0, bottom: -110.0, top }, screen)
+pub fn beside_results(game: Game, focus: Focus, screen: Screen) -> Camera {
+  subject = match focus {
+    :tower => wall_to_wall(-110.0, pixels(game.tower.height()) + 250.0)
+    :storey(storey) => {
+      floors = game.tower.steps.filter(step => step.is_floor())
+      wall_to_wall(
+        pixels(floors[Int(storey)].top) - 50.0,
+        pixels(floors[Int(storey) + 1].top) + 90.0,
+      )
+    }
+    :landing(index) => {
+      place = game.landings_on_faith[index].place
+      (x, y) = (pixels(place.x), pixels(place.y))
+      Bounds { left: x - 280.0, right: x + 280.0, bottom: y - 170.0, top: y + 170.0 }
+    }
+  }
+
+  fitting(subject, screen)
+}
+
+fn wall_to_wall(bottom: F64, top: F64) -> Bounds {
+  Bounds { left: -90.0, right: pixels(tower_width) + 90.0, bottom, top }
 }
 
 fn is_tall(screen: Screen) -> Bool { screen.height >= screen.width }

@@ -1,7 +1,7 @@
 // The tower as it was all along, cut open like a doll's house.
 import browser
 import math { pi }
-import ../rules/steps { Step, tower_width }
+import ../rules/steps { Step, px, tower_width }
 import ../rules/tower { Leak, Tower }
 import ./brush { Pen, add_line, fade, fill_oval, glow, noise, stroke_with }
 import ./camera { Bounds, pixels }
@@ -23,7 +23,7 @@ pub fn paint_tower(pen: Pen, view: Bounds, tower: Tower, seconds: F64) {
   }
 
   for leak in tower.leaks {
-    if not leak.is_rain() { paint_spout(pen, leak) }
+    if has_spout(tower, leak) { paint_spout(pen, leak) }
   }
 
   paint_battlements(pen, height, seconds)
@@ -65,6 +65,12 @@ fn paint_windows(pen: Pen, y: F64) {
     add_line(pen, x - 28.0, y + 14.0, x + 28.0, y + 14.0)
     stroke_with(pen, "#272a50", 4.0)
   }
+}
+
+// A leak that's just under a step seeps through the stone.
+fn has_spout(tower: Tower, leak: Leak) -> Bool {
+  not leak.is_rain()
+    and not tower.steps.any(step => step.spans(leak.x) and 0 < step.top - leak.y < 30 * px)
 }
 
 fn paint_spout(pen: Pen, leak: Leak) {

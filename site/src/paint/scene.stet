@@ -46,7 +46,7 @@ pub fn Scene.paint(self, pen: Pen, game: Game, shot: Shot, sharpness: F64) {
   if @daylight() < 1.0 { @paint_night(pen, view, game, shot.lag, seconds) }
   if @daylight() > 0.0 { @paint_day(pen, view, game, seconds) }
   paint_leaks(pen, view, game.tower.leaks, game.now)
-  paint_water(pen, view, game.water, game.now, shot.lag)
+  paint_water(pen, view, game.water, game.now, shot.lag, @daylight() < 0.2)
   paint_climber(pen, game, @pose, shot.lag, seconds)
   if game.landings_on_faith.last() is some(latest) {
     paint_sparkle(pen, latest, now - F64(latest.tick))

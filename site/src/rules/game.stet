@@ -44,10 +44,22 @@ pub fn Game.new(take tower: Tower) -> Game {
 
 pub fn Game.is_won(self) -> Bool { @last_step == @tower.roof_index() }
 
-// The storey of the step that she last stood on. The roof counts as part of the highest one.
-pub fn Game.storey(self) -> Storey {
-  floors = @tower.floors_below(@tower.steps[@last_step].top)
-  Storey.all[min(floors, Storey.all.size - 1)]
+// The storey of the step that she last stood on.
+pub fn Game.storey(self) -> Storey { @storey_at(@tower.steps[@last_step].top) }
+
+// A floor belongs to the storey over it, and the roof to the one under it.
+fn Game.storey_at(self, y: Int) -> Storey {
+  Storey.all[min(@tower.floors_below(y), Storey.all.size - 1)]
+}
+
+// The indexes of the landings on faith that were made in a storey.
+pub fn Game.landings_in(self, storey: Storey) -> List<Int> {
+  var indexes = List<Int>()
+  for index, landing in @landings_on_faith {
+    if @storey_at(landing.place.y) == storey { indexes.push(index) }
+  }
+
+  indexes
 }
 
 // A tick in which the water runs, but the climb's clock doesn't.

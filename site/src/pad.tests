@@ -1,0 +1,67 @@
+import test_tabs { BrowserTab, css, open_blank_tab, role, wait }
+import ./playing { begin, is_her_at }
+
+with test_tabs
+
+const steering = "Walk left or right"
+
+fn begin_by_touch(width: Int, height: Int) -> BrowserTab {
+  tab = open_blank_tab()
+  tab.add_touch_screen()
+  tab.resize(width, height)
+  tab.set_frame_rate(20)
+  tab.visit("/")
+  tab.tap("Begin the climb")
+  wait(2s)
+  tab
+}
+
+test "the pad shows on a touch screen" { expect begin_by_touch(390, 800).is_visible("Spin") }
+
+test "the pad doesn't show beside a keyboard" { expect not begin().is_visible("Spin") }
+
+test "one thumb steers while the other jumps" {
+  tab = begin_by_touch(1000, 560)
+  tab.finger_down(role(:group, steering), 110.0, 36.0)
+  tab.finger_down("Jump, and hold to float", 36.0, 36.0, finger: 2)
+  wait(100ms)
+  tab.finger_up(finger: 2)
+  wait(400ms)
+  tab.finger_up()
+  wait(1s)
+  expect is_her_at(tab, 284.0 + 96.0, y: 48.0)
+}
+
+test "a thumb can slide from right to left, and a canceled touch lets go" {
+  tab = begin_by_touch(1000, 560)
+  tab.finger_down(role(:group, steering), 110.0, 36.0)
+  wait(250ms)
+  tab.finger_move(role(:group, steering), 30.0, 36.0)
+  wait(1250ms)
+  tab.cancel_touch()
+  wait(1s)
+
+  // That's 15 ticks to the right and 75 to the left, at 3.2 pixels each. She skids 25.6 as she
+  // turns.
+  expect is_her_at(tab, 284.0 + 48.0 + 25.6 - 240.0)
+}
+
+test "the umbrella's buttons turn it and spin it" {
+  tab = begin_by_touch(390, 800)
+  tab.tap("Spin")
+  wait(200ms)
+  expect tab.has_text(role(:status), "There's nothing to throw.")
+  tab.tap("Turn the umbrella over")
+  wait(200ms)
+  expect tab.is_visible("Stand under a drip to fill the umbrella.")
+}
+
+test "on a phone, either way up, everything fits and the hint is clear of the buttons" {
+  (width, height) = each((340, 640), (740, 340))
+  tab = begin_by_touch(width, height)
+  hint = tab.bounding_box(css(".hint"))
+  for box in tab.bounding_boxes(css(".steering, .actions button, .figures p, .buttons button")) {
+    expect box.x >= 0.0 and box.x + box.width <= F64(width) and box.y + box.height <= F64(height)
+    expect not box.overlaps(hint)
+  }
+}

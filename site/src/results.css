@@ -1,0 +1,115 @@
+/* paint/framing.stet keeps the tower out of the room that this takes. */
+.results {
+  position: absolute;
+  top: 50%;
+  right: 16px;
+  display: flex;
+  flex-direction: column;
+  gap: 0.8rem;
+  width: calc(min(400px, 50%) - 16px);
+  max-height: calc(100% - 24px);
+  padding: 1.4rem 1.4rem 0;
+  overflow: auto;
+  translate: 0 -50%;
+  border: 1px solid var(--rule);
+  border-radius: 18px;
+  outline: none;
+  background: #121a33;
+  box-shadow: 0 1rem 3rem rgb(20 14 50 / 0.45);
+  animation: appear 1.2s;
+}
+
+h1 { font-size: 1.9rem; line-height: 1.1 }
+p, dl, dd, ul { margin: 0 }
+.verdict { color: var(--faint); font-size: 0.92rem }
+
+dl {
+  display: flex;
+  justify-content: space-between;
+}
+
+dt { color: var(--faint); font-size: 0.78rem }
+dd { font: 1.7rem / 1.2 var(--font-heading) }
+.faith dd { color: var(--gold) }
+
+ul { padding: 0; list-style: none }
+
+li {
+  display: flex;
+  align-items: center;
+  justify-content: space-between;
+  gap: 0.4rem;
+  margin: 0;
+  padding-block: 0.2rem;
+  border-top: 1px solid var(--rule);
+}
+
+.name {
+  flex: none;
+  margin-left: -0.4rem;
+  padding-inline: 0.4rem;
+  border: 0;
+  background: none;
+  box-shadow: none;
+  color: inherit;
+}
+
+.name:hover,
+.name[aria-pressed="true"] { background: var(--rule) }
+
+.stars {
+  display: flex;
+  flex-wrap: wrap;
+  justify-content: end;
+  gap: 3px;
+}
+
+.star {
+  width: 26px;
+  min-width: 0;
+  height: 26px;
+  min-height: 0;
+  padding: 0;
+  border: 1px solid var(--gold);
+  border-radius: 50%;
+  background: none;
+  color: var(--gold);
+  font-size: 0.75rem;
+}
+
+.star:hover,
+.star[aria-pressed="true"] { background: var(--gold); color: #2b1c00 }
+
+footer {
+  position: sticky;
+  bottom: 0;
+  display: flex;
+  gap: 0.6rem;
+  padding-block: 0.5rem 1.2rem;
+  background: inherit;
+}
+
+footer button { flex: 1; height: 2.6rem }
+
+.back {
+  position: absolute;
+  top: 1rem;
+  left: 1rem;
+  border: 1px solid var(--rule);
+  background: #121a33;
+}
+
+@media (orientation: portrait) {
+  .results {
+    inset: auto 0 0;
+    gap: 0.55rem;
+    width: auto;
+    height: 42%;
+    padding: 1rem 1.2rem 0;
+    translate: none;
+    border-radius: 18px 18px 0 0;
+  }
+
+  h1 { font-size: 1.5rem }
+  footer { padding-bottom: 0.7rem }
+}

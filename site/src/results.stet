@@ -1,0 +1,84 @@
+// What's shown beside the tower once it has been climbed.
+import icons { Icon }
+import ./hud { clock_text }
+import ./paint/framing { Focus }
+import ./rules/storeys { Storey }
+import ./session
+
+table verdict(landings_on_faith: Int) -> Str {
+  0     => "The water went ahead of you to every step. Choose a storey for a closer look."
+  1..=8 => "Each star is a landing where no water showed. Choose one for a closer look."
+  else  => "What nerve! Each star is a landing where no water showed. Choose one to look closer."
+}
+
+pub view Results() {
+  var is_shown = false
+  live on_faith = session.game.landings_on_faith.size
+
+  // The daybreak comes first, and by then the last jump's key has been let go.
+  task wait_for_daybreak {
+    await sleep(3500ms)
+    @is_shown = true
+  }
+
+  if @is_shown {
+    <section class="results" aria-label="Results" tabindex="-1" autofocus>
+      <p class="eyebrow">"The top of tower {session.number}"</p>
+      <h1>"It was there all along."</h1>
+      <Figures/>
+      <p class="verdict">{verdict(@on_faith)}</p>
+      <ul>
+        for storey in Storey.all.reversed() { <StoreyRow storey={storey}/> }
+      </ul>
+      <footer>
+        <button class="primary" on.click={session.start(session.next_number())}>
+          "Next tower"
+        </button>
+        <button on.click={session.start(session.number)}>"Climb it again"</button>
+      </footer>
+    </section>
+    if session.focus != :tower {
+      <button class="back" on.click={session.look_at(:tower)}>
+        <Icon name={icons.zoom_out}/>
+        "Whole tower"
+      </button>
+    }
+  }
+}
+
+view Figures() {
+  <dl>
+    <div class="faith"><dt>"On faith"</dt><dd>{session.game.landings_on_faith.size}</dd></div>
+    <div><dt>"Time"</dt><dd>{clock_text(session.game.climb_ticks)}</dd></div>
+    <div><dt>"Caught"</dt><dd>{session.game.water.umbrella.caught}</dd></div>
+    <div><dt>"Flung"</dt><dd>{session.game.water.umbrella.thrown}</dd></div>
+  </dl>
+}
+
+view StoreyRow(storey: Storey) {
+  live landings = session.game.landings_in(storey)
+
+  <li>
+    <LookButton class="name" subject={:storey(storey)}>{storey.title}</LookButton>
+    <span class="stars">
+      for index in @landings {
+        <LookButton class="star" subject={:landing(index)} aria-label="Landing {index + 1}">
+          {index + 1}
+        </LookButton>
+      }
+    </span>
+  </li>
+}
+
+// Moves the camera in for a closer look, or out again if it's already there.
+view LookButton(subject: Focus, children: view(), ...button) {
+  live is_chosen = session.focus == subject
+
+  <button
+    aria-pressed={@is_chosen}
+    on.click={session.look_at(if @is_chosen { :tower } else { subject })}
+    ...
+  >
+    children()
+  </button>
+}
