@@ -7,6 +7,7 @@ import ./rules/hints { Hint, hint_for }
 import ./rules/storeys { Storey }
 import ./rules/umbrella { capacity }
 import ./session
+import ./sound
 
 pub fn clock_text(ticks: Int) -> Text {
   seconds = ticks / ticks_in_a_second
@@ -45,6 +46,7 @@ pub view Hud() {
       <p role="timer">{@clock}</p>
     </div>
     <div class="buttons">
+      <SoundButton/>
       <button class="ghost icon" aria-label="Pause" on.click={session.pause()}>
         <Icon name={icons.pause}/>
       </button>
@@ -58,4 +60,15 @@ pub view Hud() {
       </p>
     }
   </div>
+}
+
+pub view SoundButton(...button) {
+  <button
+    class="ghost icon"
+    aria-label={if sound.is_muted { "Turn sound on" } else { "Turn sound off" }}
+    on.click={sound.toggle()}
+    ...
+  >
+    <Icon name={if sound.is_muted { icons.volume_x } else { icons.volume_2 }}/>
+  </button>
 }

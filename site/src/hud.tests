@@ -1,5 +1,5 @@
 import test_tabs { BrowserTab, css, role, wait }
-import ./playing { begin, hold }
+import ./playing { begin, hold, is_her_at }
 
 with test_tabs
 
@@ -54,4 +54,16 @@ test "holding the key turns the umbrella over once, and not at each repeat" {
   tab.key_repeat("down")
   wait(200ms)
   expect tab.is_visible("Stand under a drip to fill the umbrella.")
+}
+
+test "the sound stays off after a reload, and Space still jumps once its button has the focus" {
+  tab = begin()
+  wait(2s)
+  tab.click("Turn sound off")
+  tab.press("space")
+  wait(350ms)
+  expect is_her_at(tab, 284.0, y: 95.0)
+  tab.reload()
+  tab.click("Begin the climb")
+  expect tab.is_visible("Turn sound on")
 }

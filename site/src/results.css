@@ -19,6 +19,8 @@
   animation: appear 1.2s;
 }
 
+.sound { position: absolute; top: 0.7rem; right: 0.7rem }
+
 h1 { font-size: 1.9rem; line-height: 1.1 }
 p, dl, dd, ul { margin: 0 }
 .verdict { color: var(--faint); font-size: 0.92rem }

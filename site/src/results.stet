@@ -1,6 +1,6 @@
 // What's shown beside the tower once it has been climbed.
 import icons { Icon }
-import ./hud { clock_text }
+import ./hud { SoundButton, clock_text }
 import ./paint/framing { Focus }
 import ./rules/storeys { Storey }
 import ./session
@@ -24,6 +24,7 @@ pub view Results() {
   if @is_shown {
     <section class="results" aria-label="Results" tabindex="-1" autofocus>
       <p class="eyebrow">"The top of tower {session.number}"</p>
+      <SoundButton class="sound"/>
       <h1>"It was there all along."</h1>
       <Figures/>
       <p class="verdict">{verdict(@on_faith)}</p>

@@ -4,6 +4,8 @@ import ./input
 import ./paint/framing { Focus }
 import ./rules/builder { TowerNumber, tower_count }
 import ./rules/game { Game, ticks_in_a_second }
+import ./score { Before, notes_for_tick }
+import ./sound
 
 // The leaks get a head start, so that there's something to see in the first frame.
 const head_start_ticks = 4 * ticks_in_a_second
@@ -45,6 +47,7 @@ pub fn start(tower_number: TowerNumber) {
 pub fn next_number() -> TowerNumber { @number % tower_count + 1 }
 
 pub fn climb() {
+  sound.wake()
   input.release_all()
   @phase = :climbing
 }
@@ -75,7 +78,9 @@ fn tick() {
     return
   }
 
+  before = Before.of(@game)
   @game.advance(input.take_controls())
+  for note in notes_for_tick(before, @game) { sound.play(note) }
   if @phase == :climbing and @game.is_won() {
     input.release_all()
     @phase = :summit

@@ -20,7 +20,7 @@ const throw_order = [3, 6, 2, 5, 1, 8, 4, 7, 0]
 const throw_ticks = 29
 
 // `step` is none for a drop that hit the umbrella.
-pub data Splash { x: Int, y: Int, tick: Int, step: Int? }
+pub data Splash { x: Int, y: Int, tick: Int, step: Int?, is_flung: Bool = false }
 
 pub const splash_ticks = 26
 
@@ -64,7 +64,14 @@ pub fn Water.flow(edit self, steps: [Step], now: Int) {
     drop.advance(steps)
     @wetness.soak(steps, drop.body, now)
     if drop.is_running() and not was_running {
-      @splashes.push(Splash { x: drop.body.x, y: drop.body.y, tick: now, step: drop.body.ground })
+      at = drop.body
+      @splashes.push(Splash {
+        x: at.x,
+        y: at.y,
+        tick: now,
+        step: at.ground,
+        is_flung: drop.is_flung,
+      })
     }
   }
 
