@@ -24,7 +24,8 @@ pub fn wake() {
   }
 }
 
-// A phone suspends the sound when the page is left. If it won't come back, the game goes on without.
+// A phone suspends the sound when the page is left. If it won't come back, the game goes on
+// without.
 action resume(context: AudioContext) {
   overlap if running
 

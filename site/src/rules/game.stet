@@ -29,16 +29,20 @@ pub type Game {
   pub readonly empty_spin_at: Int? = none,
   path: List<Point> = [],
 }
-  // She never stands on thin air, and water never marks a place where she couldn't stand.
+  // She and the water rest on the same steps, so it never marks a place where she couldn't stand.
   claim is_supported(@tower.steps, @climber.body)
-  claim @water.wetness.is_truthful(@tower.steps)
+  claim @water.is_truthful(@tower.steps)
 
 pub fn Game.new(take tower: Tower) -> Game {
   // She starts on the ground, a little way short of the first step.
   first = tower.steps[1]
   x = if first.middle() < tower_width / 2 { first.left - 60 * px } else { first.right + 60 * px }
   facing = if x < first.middle() { 1 } else { -1 }
-  climber = Climber { body: resting(tower.steps, 0, max(x, 24 * px)), facing }
+  climber = Climber {
+    body: resting(tower.steps, 0, x.clamp(24 * px, tower_width - 24 * px)),
+    facing,
+  }
+
   Game { tower, climber, water: Water(), visited: Set.of([0]) }
 }
 
@@ -73,6 +77,10 @@ pub fn Game.idle(edit self) {
 pub fn Game.advance(edit self, controls: Controls) {
   claim identical(@tower, old @tower)
   claim is_solid_move(@tower.steps, old @climber.body, @climber.body)
+
+  claim every step: Int {
+    @visited.has(step) == ((old @visited).has(step) or @climber.body.ground == step)
+  }
 
   // A landing is listed if it was on faith, and otherwise the list is left as it was.
   claim if @climber.body.ground is some(step)

@@ -39,6 +39,11 @@ pub fn Water.new() -> Water {
   Water { drops: [], umbrella: Umbrella(), wetness: Wetness(), splashes: [], leaked: 0, drained: 0 }
 }
 
+// No drop rests on thin air, and no wet mark is anywhere but on a step.
+pub spec fn Water.is_truthful(self, steps: [Step]) -> Bool {
+  @wetness.is_truthful(steps) and every drop in @drops { is_supported(steps, drop.body) }
+}
+
 pub fn Water.drip(edit self, leaks: [Leak], now: Int) {
   for index, leak in leaks {
     if (now + index) % leak.period != 0 { continue }
@@ -55,7 +60,7 @@ fn scatter(count: Int) -> Int { (count % 4093) * (count % 4093) * 7919 % 1_000_0
 // Moves every drop on by a tick.
 pub fn Water.flow(edit self, steps: [Step], now: Int) {
   proved require @wetness.is_truthful(steps)
-  claim @wetness.is_truthful(steps)
+  claim @is_truthful(steps)
   claim identical(@umbrella, old @umbrella)
 
   @splashes.retain(splash => now - splash.tick < splash_ticks)
@@ -82,6 +87,9 @@ pub fn Water.flow(edit self, steps: [Step], now: Int) {
 
 // The umbrella catches what falls into it, if it can, and sheds the rest.
 pub fn Water.meet_umbrella(edit self, holder: Body, now: Int) {
+  // Each drop that counts as caught has been taken out of the air.
+  claim @umbrella.caught - old @umbrella.caught == old @drops.size - @drops.size
+
   var index = 0
   while index < @drops.size {
     drop = @drops[index]
