@@ -5,7 +5,7 @@
   flex-direction: column;
   align-items: start;
   gap: 1.1rem;
-  width: min(42rem, 100%);
+  width: min(37rem, 100%);
   padding: clamp(1rem, 9vh, 7rem) 1.5rem 1rem clamp(1.5rem, 5vw, 6rem);
   overflow: auto;
   background: linear-gradient(to right, rgb(4 11 19 / 0.94) 30%, rgb(4 11 19 / 0.7) 62%, transparent);

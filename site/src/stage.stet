@@ -46,7 +46,7 @@ fn current_shot() -> Shot {
     :summit => framing.beside_results(session.game, session.focus, screen)
   }
 
-  Shot { screen, target, lag }
+  Shot { screen, target, lag, is_paused: session.phase == :paused }
 }
 
 fn screen_size() -> Screen {

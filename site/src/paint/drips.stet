@@ -47,7 +47,9 @@ fn paint_wetness(pen: Pen, view: Bounds, wetness: Wetness, now: Int) {
     pen.fill_style = "rgb(110 200 255)"
     pen.fill_rect(x, -1.4, pixels(tile), 1.4)
     if luck > 0.45 {
-      length = 3.0 + 19.0 * luck.powi(4) * freshness
+      // A runnel creeps down the step's face, and starts again.
+      creep = (F64(now) * 0.012 + luck * 40.0).floor_mod(1.0)
+      length = 2.0 + 20.0 * luck.powi(3) * freshness * creep
       pen.fill_style = runnel
       pen.fill_rect(x + 6.5 * (luck * 9.0).floor_mod(1.0), -length, 1.2, length)
     }

@@ -15,12 +15,12 @@ const pause_on_roof_seconds = 0.7
 const daybreak_seconds = 4.5
 
 // What a frame is drawn from. `target` is where the camera is heading.
-pub data Shot { screen: Screen, target: Camera, lag: F64 }
+pub data Shot { screen: Screen, target: Camera, lag: F64, is_paused: Bool }
 
 pub data Scene { camera: Camera, pose: Pose = Pose {}, seconds_on_roof: F64 = 0.0 }
 
 pub fn Scene.advance(edit self, game: Game, shot: Shot, seconds: F64) {
-  @pose.advance(game, seconds)
+  if not shot.is_paused { @pose.advance(game, seconds) }
   if game.is_won() { @seconds_on_roof += seconds }
 
   // The camera pulls back slowly at daybreak, to keep pace with the light.
