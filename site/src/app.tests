@@ -83,3 +83,11 @@ test "an address with no such tower opens the first" {
   tab = open_tower(each("/?tower=0", "/?tower=1000", "/?tower=x"))
   expect tab.texts(css(".title .eyebrow")) == ["Tower 1"]
 }
+
+test "pressing things at random breaks nothing" {
+  set_time_limit(3m)
+  tab = begin()
+  tab.resize(400, 300)
+  tab.run_random_steps(40)
+  expect tab.count(role(:img)) == 1
+}

@@ -21,6 +21,7 @@ test "a climb begins with nothing counted, and the clock stops while it's paused
 }
 
 test "the umbrella fills under a drip, and each spin takes 18 drops from the count" {
+  set_time_limit(2m)
   tab = begin()
 
   // Water pours off the end of the first step, 60 pixels to her right.

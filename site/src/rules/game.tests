@@ -129,3 +129,16 @@ test "whatever is pressed, she stays in the tower and no water goes missing" (
     expect game.water.umbrella.thrown <= game.water.umbrella.caught
   }
 }
+
+test "every storey begins with a step that the leaks show, and the higher ones have dry steps" {
+  set_time_limit(3m)
+  var game = Game(builder.build(each(1..=40)))
+  for _ in 0..400 { game.idle() }
+  steps = game.tower.steps
+  wet_tops = Set.of(game.water.wetness.marks.keys().map(spot => spot.top))
+  for index in 1..steps.size {
+    if steps[index - 1].is_floor() or index <= 8 { expect wet_tops.has(steps[index].top) }
+  }
+
+  expect steps.count(step => not wet_tops.has(step.top)) >= 10
+}
