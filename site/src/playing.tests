@@ -29,9 +29,11 @@ pub fn hold(tab: BrowserTab, key: Str, time: Duration) {
 }
 
 // The color at a place in the tower, while she's low enough for the camera to rest on the ground.
-pub fn color_near_ground(tab: BrowserTab, x: F64, y: F64) -> TestColor {
+fn color_near_ground(tab: BrowserTab, x: F64, y: F64) -> TestColor {
   tab.color_at(role(:img), 60.0 + x, 450.0 - y)
 }
+
+pub fn brightness(color: TestColor) -> Int { color.r + color.g + color.b }
 
 // Whether her yellow coat shows just over this place.
 pub fn is_her_at(tab: BrowserTab, x: F64, y: F64 = 0.0) -> Bool {
@@ -39,9 +41,11 @@ pub fn is_her_at(tab: BrowserTab, x: F64, y: F64 = 0.0) -> Bool {
   color.r > 220 and color.g > 150 and color.b < 120
 }
 
-// Climbs tower 1 to the roof by the keys, and returns the game as the rules say that it went.
-pub fn climb_to_roof(tab: BrowserTab) -> Game {
-  (spells, game) = plan_climb()
+// Climbs tower 1 up to a step by the keys, and returns the game as the rules say that it went. It
+// leaves the window small, which is quicker to draw.
+pub fn climb_to(tab: BrowserTab, step: Int) -> Game {
+  tab.resize(250, 140)
+  (spells, game) = plan_climb(step)
   var held = List<Text>()
   for spell in spells {
     for key in held.filter(key => not spell.keys.has(key)) { tab.key_up(key) }
@@ -67,7 +71,7 @@ const opening: List<Spell> = [
   Spell { keys: ["down"], frames: 1 },
 ]
 
-fn plan_climb() -> (List<Spell>, Game) {
+fn plan_climb(step: Int) -> (List<Spell>, Game) {
   var game = Game(builder.build(1))
 
   // The water has had its head start, and 200 ms on the title. Its timing decides where the
@@ -78,7 +82,7 @@ fn plan_climb() -> (List<Spell>, Game) {
     for _ in 0..spell.frames { play_frame(edit game, edit spells, spell.keys) }
   }
 
-  while not game.is_won() {
+  while game.last_step < step {
     expect game.now < 9000
     keys = autopilot_keys(game, spells[spells.size - 1].keys.has("space"))
     play_frame(edit game, edit spells, keys)

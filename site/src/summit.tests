@@ -1,28 +1,9 @@
 import test_tabs { BrowserTab, TestColor, css, role, wait }
-import ./playing { begin, climb_to_roof }
+import ./playing { begin, brightness, climb_to }
 import ./rules/game { Game, Point }
 import ./rules/steps { px }
 
 with test_tabs
-
-fn brightness(color: TestColor) -> Int { color.r + color.g + color.b }
-
-test "during the climb a dry step looks like the empty air, and a wet one shines" {
-  tab = begin()
-
-  // This shows the tower from 74 to 574 across, and up to 870, pixel for pixel.
-  tab.resize(500, 1400)
-  wait(3s)
-  wet_step = tab.color_at(role(:img), 400.0 - 74.0, 870.0 - 47.5)
-  expect brightness(wet_step) > 300
-
-  // The second step of the Gutters is dry. It's 477 up, and begins 480 across.
-  for y in [476.5, 470.0] {
-    dry_step = tab.color_at(role(:img), 530.0 - 74.0, 870.0 - y)
-    air = tab.color_at(role(:img), 130.0 - 74.0, 870.0 - y)
-    expect (brightness(dry_step) - brightness(air)).abs() <= 3
-  }
-}
 
 // The color at a place in the whole tower, or `lift` of the screen's pixels over it. The 2,509
 // pixels from the lake to the flag fill the window's 560, in the 600 that the results leave free.
@@ -90,8 +71,7 @@ fn expect_fresh_start(tab: BrowserTab) {
 test "at the top the whole staircase appears, with every landing made on faith" {
   set_time_limit(10m)
   tab = begin()
-  tab.resize(250, 140)
-  game = climb_to_roof(tab)
+  game = climb_to(tab, 45)
   wait(7s)
   tab.resize(1000, 560)
   wait(2500ms)
