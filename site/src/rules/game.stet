@@ -58,6 +58,10 @@ fn Game.storey_at(self, y: Int) -> Storey {
 
 // The indexes of the landings on faith that were made in a storey.
 pub fn Game.landings_in(self, storey: Storey) -> List<Int> {
+  // A landing has just one storey, so the five lists have each one once.
+  claim result == range_list(0, @landings_on_faith.size)
+    .filter(index => @storey_at(@landings_on_faith[index].place.y) == storey)
+
   var indexes = List<Int>()
   for index, landing in @landings_on_faith {
     if @storey_at(landing.place.y) == storey { indexes.push(index) }
@@ -85,9 +89,10 @@ pub fn Game.advance(edit self, controls: Controls) {
   // A landing is listed if it was on faith, and otherwise the list is left as it was.
   claim if @climber.body.ground is some(step)
       and not (old @visited).has(step)
-      and not (old @water.wetness).shows_near(@climber.body, old @now) {
+      and not (old @water.wetness).is_wet_near(@climber.body, old @now) {
     @landings_on_faith.size == old @landings_on_faith.size + 1
       and @landings_on_faith[..@landings_on_faith.size - 1] == old @landings_on_faith
+      and @landings_on_faith.last()?.step == step
       and @landings_on_faith.last()?.place == Point { x: @climber.body.x, y: @climber.body.y }
   } else {
     @landings_on_faith == old @landings_on_faith

@@ -1,6 +1,6 @@
 // The trail that water leaves, which is all that the player ever sees of a step.
 import ./body { Body, is_supported }
-import ./steps { Step, tile }
+import ./steps { Step, px, tile }
 
 pub const drying_ticks = 14 * 60
 
@@ -12,6 +12,7 @@ pub data Spot { left: Int, top: Int }
 
 // For each spot that water has touched, this has the tick when it last did.
 pub type Wetness { pub readonly marks: Map<Spot, Int> }
+  claim every spot, _ in @marks { spot.left % tile == 0 }
 
 pub fn Wetness.new() -> Wetness { Wetness { marks: Map() } }
 
@@ -39,8 +40,20 @@ fn spot_under(body: Body) -> Spot { Spot { left: body.x - body.x % tile, top: bo
 
 pub fn is_still_wet(wetted_at: Int, now: Int) -> Bool { now - wetted_at < drying_ticks }
 
+// Some spot that's level with her feet, and within 16 pixels of them, was wetted in the last 14
+// seconds. The numbers are the README's, so that a slip in the constants above is caught.
+pub spec fn Wetness.is_wet_near(self, feet: Body, now: Int) -> Bool {
+  any spot, wetted_at in @marks {
+    spot.top == feet.y
+      and spot.left - 16 * px <= feet.x < spot.left + tile + 16 * px
+      and now - wetted_at < 14 * 60
+  }
+}
+
 // Whether any water shows on the step, within a stride of where this body rests.
 pub fn Wetness.shows_near(self, body: Body, now: Int) -> Bool {
+  claim result == @is_wet_near(body, now)
+
   under = spot_under(body)
   for offset in -tiles_in_a_stride..=tiles_in_a_stride {
     wetted_at = @marks.get(Spot { ..under, left: under.left + offset * tile }) else continue
