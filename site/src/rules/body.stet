@@ -14,6 +14,7 @@ pub type Body {
   pub readonly ground: Int?,
 }
   claim 0 <= @x < tower_width
+  claim @ground is none or @dy == 0
 
 // A body in the air.
 pub fn Body.new(x: Int, y: Int, dx: Int = 0, dy: Int = 0) -> Body {
@@ -29,6 +30,10 @@ pub fn resting(steps: [Step], index: Int, x: Int) -> Body {
 }
 
 fn within_walls(x: Int) -> Int { x.clamp(0, tower_width - 1) }
+
+pub spec fn Body.is_at(self, other: Body) -> Bool {
+  @x == other.x and @y == other.y and @ground == other.ground
+}
 
 // If the body rests on anything, that's a real step which is right under it.
 pub spec fn is_supported(steps: [Step], body: Body) -> Bool {

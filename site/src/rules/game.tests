@@ -48,6 +48,46 @@ test "a step that a spin has wetted takes no faith, until it has dried" {
   expect steps_on_faith(game).size == (if seconds_waited == 2 { 0 } else { 1 })
 }
 
+// She stands on the first step, with this many drops in the umbrella.
+fn holding(drops: Int) -> Game {
+  var game = small_game()
+  climb_to(edit game, 1)
+  walk_to(edit game, 226 * px)
+  game.advance(Controls { turns: true })
+  while game.water.umbrella.held < drops { stand(edit game, 1) }
+  game
+}
+
+test "a spin in mid-air follows her through the jump, and shows the next step" {
+  var game = holding(18)
+  game.advance(Controls { stride: Stride { jumps: true } })
+  for tick in 0..18 {
+    game.advance(Controls { spins: tick == 0 })
+    (feet, newest) = (game.climber.body, game.water.drops.last_where(drop => drop.is_flung))
+    expect feet.ground is none and game.water.umbrella.thrown == tick + 1
+
+    // The drop has had one tick of flight.
+    expect newest is some(drop)
+      and (drop.body.x - feet.x).abs() < 10 * px
+      and 54 * px < drop.body.y - feet.y < 60 * px
+  }
+
+  stand(edit game, 90)
+  climb_to(edit game, 2)
+  expect steps_on_faith(game).is_empty()
+}
+
+test "a spin that empties the umbrella in mid-air lets her float down" {
+  var game = holding(5)
+  walk_to(edit game, 180 * px)
+  game.advance(Controls { stride: Stride { jumps: true } })
+  for tick in 0..30 {
+    game.advance(Controls { stride: Stride { floats: true }, spins: tick == 0 })
+  }
+
+  expect game.climber.is_floating and game.water.umbrella.spilled == 0
+}
+
 test "coming back to a step that she has stood on takes no more faith" {
   var game = small_game()
   climb_to(edit game, 2)

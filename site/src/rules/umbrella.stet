@@ -23,6 +23,11 @@ pub fn Umbrella.new() -> Umbrella { Umbrella {} }
 
 pub fn Umbrella.is_spinning(self) -> Bool { @left_in_spin > 0 }
 
+// How many more drops it would take just now.
+pub spec fn Umbrella.room(self) -> Int {
+  if @is_upturned and @left_in_spin == 0 { capacity - @held } else { 0 }
+}
+
 // Returns false if the drop stays outside.
 pub fn Umbrella.catch_drop(edit self) -> Bool {
   claim result == old (@is_upturned and @held < capacity and not @is_spinning())
@@ -37,6 +42,11 @@ pub fn Umbrella.catch_drop(edit self) -> Bool {
 // Turns it the other way up, unless it's spinning, and returns how many drops that spills.
 pub fn Umbrella.turn_over(edit self) -> Int {
   claim result == old @held - @held and result >= 0
+  claim if old @is_spinning() {
+    identical(self, old self)
+  } else {
+    @is_upturned != old @is_upturned and @held == 0 and @spilled == old @spilled + result
+  }
 
   if @is_spinning() { return 0 }
   spill = @held
@@ -63,6 +73,8 @@ pub fn Umbrella.throw_drop(edit self) -> Int? {
   } else {
     identical(self, old self)
   }
+
+  claim if result is not none { @is_upturned == (@held > 0) }
 
   if not @is_spinning() { return none }
   @held -= 1

@@ -19,6 +19,22 @@ const throw_spacing = 33
 const throw_order = [3, 6, 2, 5, 1, 8, 4, 7, 0]
 const throw_ticks = 29
 
+// Nothing leaves the umbrella faster than this, across or up or down.
+const fastest_throw = 10 * px
+
+// Within the umbrella's width, and from the bottom of its bowl to just over its rim. The numbers
+// are written out, so that a slip in the constants above is caught.
+pub spec fn is_at_umbrella(holder: Body, drop: Body) -> Bool {
+  (drop.x - holder.x).abs() <= 26 * px and 33 * px <= drop.y - holder.y <= 68 * px
+}
+
+pub spec fn is_leaving_umbrella(holder: Body, drop: Body) -> Bool {
+  is_at_umbrella(holder, drop)
+    and drop.ground is none
+    and drop.dx.abs() <= fastest_throw
+    and drop.dy.abs() <= fastest_throw
+}
+
 // `step` is none for a drop that hit the umbrella.
 pub data Splash { x: Int, y: Int, tick: Int, step: Int?, is_flung: Bool = false }
 
@@ -90,8 +106,23 @@ pub fn Water.meet_umbrella(edit self, holder: Body, now: Int) {
   // Each drop that counts as caught has been taken out of the air.
   claim @umbrella.caught - old @umbrella.caught == old @drops.size - @drops.size
 
+  // It takes as many of those that hit it as it has room for, and never one from anywhere else.
+  claim @umbrella.caught - old @umbrella.caught == catchable(old @drops, old @umbrella, holder)
+
+  claim every drop in old @drops { @drops.has(drop) or is_at_umbrella(holder, drop.body) }
+
+  // One that's shed bounces from the very place where it hit.
+  claim every drop in @drops {
+    any was in old @drops {
+      drop == was or (is_at_umbrella(holder, was.body) and drop.body.is_at(was.body))
+    }
+  }
+
   var index = 0
   while index < @drops.size {
+    invariant @umbrella.caught + catchable(@drops[index..], @umbrella, holder)
+      == old @umbrella.caught + catchable(old @drops, old @umbrella, holder)
+
     drop = @drops[index]
     if not is_hitting_umbrella(drop, holder) {
       index += 1
@@ -108,8 +139,21 @@ pub fn Water.meet_umbrella(edit self, holder: Body, now: Int) {
   }
 }
 
+spec fn falls_into_umbrella(drop: Drop, holder: Body) -> Bool {
+  is_at_umbrella(holder, drop.body)
+    and drop.body.y - holder.y >= 47 * px
+    and drop.body.dy < 0
+    and not drop.is_flung
+}
+
+spec fn catchable(drops: [Drop], umbrella: Umbrella, holder: Body) -> Int {
+  min(drops.count(drop => falls_into_umbrella(drop, holder)), umbrella.room())
+}
+
 // A spin's own drops go past, or the nearest would come straight back in and show her nothing.
 fn is_hitting_umbrella(drop: Drop, holder: Body) -> Bool {
+  claim result == falls_into_umbrella(drop, holder)
+
   above_rim = drop.body.y - holder.y - rim_height
   drop.is_falling()
     and not drop.is_flung
@@ -127,6 +171,10 @@ fn shed(drop: Drop, holder: Body, now: Int) -> Drop {
 
 // Whatever the umbrella held falls straight down past her.
 pub fn Water.turn_umbrella(edit self, holder: Body) {
+  claim @drops.size - old @drops.size == old @umbrella.held - @umbrella.held
+  claim (old @drops).is_prefix_of(@drops)
+  claim every drop in @drops[old @drops.size..] { is_leaving_umbrella(holder, drop.body) }
+
   spill = @umbrella.turn_over()
   for count in 0..spill {
     x = holder.x - rim_radius + scatter(count + 50) % (2 * rim_radius)
@@ -141,6 +189,14 @@ pub fn Water.start_spin(edit self) { @umbrella.start_spin() }
 pub fn Water.spin(edit self, climber: Climber) {
   claim @drops.size - old @drops.size == old @umbrella.held - @umbrella.held
   claim @drops.size == old @drops.size + (if old @umbrella.is_spinning() { 1 } else { 0 })
+
+  // It starts at the middle of the umbrella, whether she's standing or in the air.
+  claim (old @drops).is_prefix_of(@drops)
+  claim every drop in @drops[old @drops.size..] {
+    is_leaving_umbrella(climber.body, drop.body)
+      and drop.body.x == climber.body.x
+      and drop.body.y == climber.body.y + rim_height
+  }
 
   place = @umbrella.throw_drop() else return
   @drops.push(thrown_drop(climber, place))

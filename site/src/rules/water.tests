@@ -1,4 +1,5 @@
 import ./body { resting }
+import ./climber { Stride }
 import ./steps { floor_at }
 import ./umbrella { capacity }
 
@@ -46,6 +47,40 @@ test "a full umbrella overflows, is good for two spins, and then rights itself" 
   expect (water.umbrella.held, water.drops.size) == (18, 22) and water.umbrella.is_upturned
   spin_out(edit water)
   expect (water.umbrella.held, water.drops.size) == (0, 40) and not water.umbrella.is_upturned
+}
+
+// Where each drop of a full spin starts, measured from her feet, and how fast it goes.
+fn fan_of_spin(climber: Climber) -> List<(Int, Int, Int, Int)> {
+  var water = after_drips(18, true)
+  water.start_spin()
+  for _ in 0..18 { water.spin(climber) }
+  feet = climber.body
+  water.drops.map(drop => (drop.body.x - feet.x, drop.body.y - feet.y, drop.body.dx, drop.body.dy))
+}
+
+test "a spin throws nine drops each way from the umbrella, and the same ones in mid-air" {
+  fan = fan_of_spin(under_leak)
+  expect fan.all(((x, y, _, dy)) => (x, y) == (0, 54 * px) and dy > 0)
+  expect fan.count(((_, _, dx, _)) => dx > 0) == 9 and fan.count(((_, _, dx, _)) => dx < 0) == 9
+
+  dy = each(860, 0, -100, -1100)
+  body = Body(each(0, 300 * px, 880 * px - 1), each(px, 2000 * px), dx: each(-320, 320), dy)
+  expect fan_of_spin(Climber { body, is_floating: dy == -100 }) == fan
+}
+
+test "a drop never slips through the umbrella, however she jumps to meet it" {
+  jumps_at = each(0..50)
+  var climber = copy under_leak
+  var water = Water()
+  water.turn_umbrella(climber.body)
+  water.drip([Leak { x: 400 * px, y: 400 * px, period: 1 }], 0)
+  for now in 0..120 {
+    climber.advance(ground, Stride { jumps: now == jumps_at })
+    water.flow(ground, now)
+    water.meet_umbrella(climber.body, now)
+  }
+
+  expect water.umbrella.held == 1
 }
 
 test "none of a spin's drops falls back into the umbrella" {
