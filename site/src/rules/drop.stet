@@ -21,8 +21,23 @@ pub fn Drop.is_at_drain(self) -> Bool {
   @is_running() and (@body.x == 0 or @body.x == tower_width - 1)
 }
 
+// Whether one tick could take this drop to `to`. The move is solid, and nothing but a step holds it
+// up. On a step it runs, and in the air it flies on at its own speed.
+pub spec fn Drop.may_move_to(self, steps: [Step], to: Body) -> Bool {
+  (from, is_running) = (@body, @body.ground is not none)
+  dy = if is_running { -gravity } else { max(from.dy - gravity, -fastest_fall) }
+  is_solid_move(steps, from, to)
+    and (if to.ground is none { to.y == from.y + dy } else { from.y + dy <= to.y <= from.y })
+    and if is_running {
+      (to.x - from.x).abs() <= trickle_speed
+    } else {
+      to.x == (from.x + from.dx).clamp(0, tower_width - 1)
+    }
+}
+
 pub fn Drop.advance(edit self, steps: [Step]) {
   claim is_solid_move(steps, old @body, @body)
+  claim (old self).may_move_to(steps, @body)
 
   if @body.ground is some(index) {
     @is_flung = false

@@ -1,10 +1,11 @@
 // One climb of one tower, a tick at a time.
 import ./body { is_solid_move, is_supported, resting }
 import ./climber { Climber, Stride }
+import ./drop { Drop }
 import ./steps { px, tower_width }
 import ./storeys { Storey }
 import ./tower { Tower }
-import ./water { Water }
+import ./water { Water, is_at_umbrella, is_in_drain, is_leaving_a_leak, is_leaving_umbrella }
 
 pub const ticks_in_a_second = 60
 
@@ -70,8 +71,40 @@ pub fn Game.landings_in(self, storey: Storey) -> List<Int> {
   indexes
 }
 
+// Each drop has made one solid move, from where it was a tick ago, from a leak, or from her
+// umbrella if that has lost any water.
+spec fn Game.has_no_stray_drop(self, before: Water) -> Bool {
+  has_let_go = @water.umbrella.thrown + @water.umbrella.spilled
+    > before.umbrella.thrown + before.umbrella.spilled
+  every drop in @water.drops {
+    any was: Drop {
+      was.may_move_to(@tower.steps, drop.body)
+        and (before.drops.has(was)
+          or is_leaving_a_leak(@tower.leaks, was.body)
+          or (has_let_go and is_leaving_umbrella(@climber.body, was.body)))
+    }
+  }
+}
+
+// Each drop of a tick ago has made one solid move, and is still there unless that took it to a
+// drain or to her umbrella.
+spec fn Game.has_lost_no_drop(self, before: Water) -> Bool {
+  every was in before.drops {
+    any drop: Drop {
+      was.may_move_to(@tower.steps, drop.body)
+        and (@water.drops.has(drop)
+          or is_in_drain(drop.body)
+          or is_at_umbrella(@climber.body, drop.body))
+    }
+  }
+}
+
 // A tick in which the water runs, but the climb's clock doesn't.
 pub fn Game.idle(edit self) {
+  claim identical(self, Game { ..old self, water: @water, now: old @now + 1 })
+  claim @has_no_stray_drop(old @water)
+  claim @has_lost_no_drop(old @water)
+
   @now += 1
   @water.drip(@tower.leaks, @now)
   @water.flow(@tower.steps, @now)
@@ -81,6 +114,20 @@ pub fn Game.idle(edit self) {
 pub fn Game.advance(edit self, controls: Controls) {
   claim identical(@tower, old @tower)
   claim is_solid_move(@tower.steps, old @climber.body, @climber.body)
+  claim @has_no_stray_drop(old @water)
+  claim @has_lost_no_drop(old @water)
+
+  // A drop is thrown only in a spin that she asked for, and one is spilled only when she turns it
+  // over.
+  claim @water.umbrella.thrown - old @water.umbrella.thrown
+    == if old @water.umbrella.is_spinning()
+        or (controls.spins and not controls.turns and old @water.umbrella.held > 0) {
+          1
+        } else {
+          0
+        }
+
+  claim controls.turns or @water.umbrella.spilled == old @water.umbrella.spilled
 
   claim every step: Int {
     @visited.has(step) == ((old @visited).has(step) or @climber.body.ground == step)

@@ -2,7 +2,7 @@
 import ./body { Body, is_supported }
 import ./climber { Climber }
 import ./drop { Drop }
-import ./steps { Step, px }
+import ./steps { Step, px, tower_width }
 import ./tower { Leak }
 import ./umbrella { Umbrella }
 import ./wetness { Wetness }
@@ -60,7 +60,17 @@ pub spec fn Water.is_truthful(self, steps: [Step]) -> Bool {
   @wetness.is_truthful(steps) and every drop in @drops { is_supported(steps, drop.body) }
 }
 
+// At rest in the air at a leak, or at the wall if the leak is beyond it.
+pub spec fn is_leaving_a_leak(leaks: [Leak], drop: Body) -> Bool {
+  drop.ground is none and drop.dx == 0 and drop.dy == 0 and any leak in leaks {
+    drop.y == leak.y and min(leak.x, tower_width - 1) <= drop.x < max(leak.x + leak.spread, 1)
+  }
+}
+
 pub fn Water.drip(edit self, leaks: [Leak], now: Int) {
+  claim (old @drops).is_prefix_of(@drops)
+  claim every drop in @drops[old @drops.size..] { is_leaving_a_leak(leaks, drop.body) }
+
   for index, leak in leaks {
     if (now + index) % leak.period != 0 { continue }
     count = (now + index) / leak.period
@@ -73,11 +83,26 @@ pub fn Water.drip(edit self, leaks: [Leak], now: Int) {
 // A number that looks random, and is the same in every climb.
 fn scatter(count: Int) -> Int { (count % 4093) * (count % 4093) * 7919 % 1_000_003 }
 
+pub spec fn is_in_drain(drop: Body) -> Bool {
+  drop.ground is not none and (drop.x == 0 or drop.x == tower_width - 1)
+}
+
 // Moves every drop on by a tick.
 pub fn Water.flow(edit self, steps: [Step], now: Int) {
   proved require @wetness.is_truthful(steps)
   claim @is_truthful(steps)
   claim identical(@umbrella, old @umbrella)
+
+  // Each drop has made a solid move, and none has gone but by a drain.
+  claim every drop in @drops {
+    any was in old @drops { was.may_move_to(steps, drop.body) }
+  }
+
+  claim every was in old @drops {
+    any drop: Drop {
+      was.may_move_to(steps, drop.body) and (@drops.has(drop) or is_in_drain(drop.body))
+    }
+  }
 
   @splashes.retain(splash => now - splash.tick < splash_ticks)
   for edit drop in @drops {
