@@ -104,6 +104,7 @@ pub fn Game.idle(edit self) {
   claim identical(self, Game { ..old self, water: @water, now: old @now + 1 })
   claim @has_no_stray_drop(old @water)
   claim @has_lost_no_drop(old @water)
+  claim @water.has_wetted(old @water.wetness, @now)
 
   @now += 1
   @water.drip(@tower.leaks, @now)
@@ -112,10 +113,11 @@ pub fn Game.idle(edit self) {
 }
 
 pub fn Game.advance(edit self, controls: Controls) {
-  claim identical(@tower, old @tower)
+  claim identical(@tower, old @tower) and @now == old @now + 1
   claim is_solid_move(@tower.steps, old @climber.body, @climber.body)
   claim @has_no_stray_drop(old @water)
   claim @has_lost_no_drop(old @water)
+  claim @water.has_wetted(old @water.wetness, @now)
 
   // A drop is thrown only in a spin that she asked for, and one is spilled only when she turns it
   // over.

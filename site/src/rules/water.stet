@@ -2,10 +2,10 @@
 import ./body { Body, is_supported }
 import ./climber { Climber }
 import ./drop { Drop }
-import ./steps { Step, px, tower_width }
+import ./steps { Step, px, tile, tower_width }
 import ./tower { Leak }
 import ./umbrella { Umbrella }
-import ./wetness { Wetness }
+import ./wetness { Spot, Wetness, rests_on }
 
 // Where the umbrella is, measured from her feet. It's deeper than a drop and she can pass each
 // other in one tick, so none slips through.
@@ -87,11 +87,36 @@ pub spec fn is_in_drain(drop: Body) -> Bool {
   drop.ground is not none and (drop.x == 0 or drop.x == tower_width - 1)
 }
 
+// The spot under each drop that rests on a step is freshly wet. No other mark has been made,
+// renewed or wiped, but for those beside a wall, where the drop may have drained in the same tick.
+pub spec fn Water.has_wetted(self, before: Wetness, now: Int) -> Bool {
+  every spot: Spot {
+    mark = @wetness.marks.get(spot)
+    if @drops.any(drop => rests_on(drop.body, spot)) {
+      mark == now
+    } else {
+      mark == before.marks.get(spot)
+        or (mark == now and (spot.left == 0 or spot.left + tile == tower_width))
+    }
+  }
+}
+
 // Moves every drop on by a tick.
 pub fn Water.flow(edit self, steps: [Step], now: Int) {
   proved require @wetness.is_truthful(steps)
   claim @is_truthful(steps)
   claim identical(@umbrella, old @umbrella)
+  claim @has_wetted(old @wetness, now)
+
+  // A splash gives a step away too, so a new one is only where a drop has landed.
+  claim every splash in @splashes {
+    (old @splashes).has(splash) or any drop: Drop {
+      (@drops.has(drop) or is_in_drain(drop.body))
+        and drop.body.ground is not none
+        and drop.body.x == splash.x
+        and drop.body.y == splash.y
+    }
+  }
 
   // Each drop has made a solid move, and none has gone but by a drain.
   claim every drop in @drops {
@@ -128,6 +153,12 @@ pub fn Water.flow(edit self, steps: [Step], now: Int) {
 
 // The umbrella catches what falls into it, if it can, and sheds the rest.
 pub fn Water.meet_umbrella(edit self, holder: Body, now: Int) {
+  claim identical(@wetness, old @wetness)
+  claim every splash in @splashes {
+    (old @splashes).has(splash)
+      or ((splash.x - holder.x).abs() <= rim_radius and splash.y == holder.y + rim_height)
+  }
+
   // Each drop that counts as caught has been taken out of the air.
   claim @umbrella.caught - old @umbrella.caught == old @drops.size - @drops.size
 

@@ -27,10 +27,20 @@ pub spec fn Wetness.is_truthful(self, steps: [Step]) -> Bool {
   every spot, _ in @marks { is_on_a_step(steps, spot) }
 }
 
+pub spec fn rests_on(body: Body, spot: Spot) -> Bool {
+  body.ground is not none
+    and body.y == spot.top
+    and spot.left % tile == 0
+    and spot.left <= body.x < spot.left + tile
+}
+
 // Wets the spot that a drop is resting on, if it's resting on one.
 pub fn Wetness.soak(edit self, steps: [Step], drop: Body, now: Int) {
   proved require is_supported(steps, drop) and @is_truthful(steps)
   claim @is_truthful(steps)
+  claim every spot: Spot {
+    @marks.get(spot) == if rests_on(drop, spot) { some(now) } else { (old @marks).get(spot) }
+  }
 
   if drop.ground is none { return }
   @marks[spot_under(drop)] = now
