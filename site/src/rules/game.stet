@@ -33,8 +33,19 @@ pub type Game {
   // She and the water rest on the same steps, so it never marks a place where she couldn't stand.
   claim is_supported(@tower.steps, @climber.body)
   claim @water.is_truthful(@tower.steps)
+  // She's never under a floor that she has stood on, so a fall costs one storey at most.
+  claim @visited.has(0) and @visited.has(@last_step)
+  claim every index in @visited {
+    @tower.steps.get(index) is some(step) and (not step.is_floor() or @climber.body.y >= step.top)
+  }
+  claim @visited.has(@tower.steps.size - 1) == (@last_step == @tower.steps.size - 1)
 
 pub fn Game.new(take tower: Tower) -> Game {
+  claim result.climber.body.ground == 0 and not result.is_won()
+  claim every step: Int { result.visited.has(step) == (step == 0) }
+  claim result.landings_on_faith.is_empty() and result.water.wetness.marks.is_empty()
+  claim result.water.drops.is_empty() and result.water.umbrella.caught == 0
+
   // She starts on the ground, a little way short of the first step.
   first = tower.steps[1]
   x = if first.middle() < tower_width / 2 { first.left - 60 * px } else { first.right + 60 * px }
@@ -47,7 +58,11 @@ pub fn Game.new(take tower: Tower) -> Game {
   Game { tower, climber, water: Water(), visited: Set.of([0]) }
 }
 
-pub fn Game.is_won(self) -> Bool { @last_step == @tower.roof_index() }
+pub fn Game.is_won(self) -> Bool {
+  claim result == @visited.has(@tower.steps.size - 1)
+
+  @last_step == @tower.roof_index()
+}
 
 // The storey of the step that she last stood on.
 pub fn Game.storey(self) -> Storey { @storey_at(@tower.steps[@last_step].top) }
@@ -134,6 +149,10 @@ pub fn Game.advance(edit self, controls: Controls) {
   claim every step: Int {
     @visited.has(step) == ((old @visited).has(step) or @climber.body.ground == step)
   }
+
+  // The climb is won just when she lands on the roof, and it stays won. That stops the clock.
+  claim @is_won() == (old @is_won() or @climber.body.ground == @tower.steps.size - 1)
+  claim @climb_ticks == old @climb_ticks + (if old @is_won() { 0 } else { 1 })
 
   // A landing is listed if it was on faith, and otherwise the list is left as it was.
   claim if @climber.body.ground is some(step)

@@ -1,6 +1,6 @@
 // A tower that can be climbed. The only way to get one is through `checked`.
 import ./reach { can_reach_next }
-import ./steps { Step, floor_at }
+import ./steps { Step, floor_at, tower_width }
 
 // A leak drips once in `period` ticks, somewhere within `spread` to the right of `x`.
 pub data Leak { x: Int, y: Int, period: Int, spread: Int = 1 } where period > 0 and spread > 0
@@ -11,18 +11,31 @@ pub fn Leak.is_rain(self) -> Bool { @spread > 1 }
 pub type Tower { pub readonly steps: List<Step>, pub readonly leaks: List<Leak> }
   claim @steps.size >= 2 and @steps[0] == floor_at(0)
   claim every from in 0..@steps.size - 1 { can_reach_next(@steps, from) }
+  claim has_a_roof(@steps)
 
-// This is none unless there's a floor to start on, and she can make every jump from there up.
+// The last step is a floor that's over all the others, so there's no falling off it.
+pub spec fn has_a_roof(steps: [Step]) -> Bool {
+  roof = steps.last() else return false
+  roof.left == 0
+    and roof.right == tower_width
+    and every index in 0..steps.size - 1 { steps[index].top < roof.top }
+}
+
+// This is none unless there's a floor to start on and a roof to end on, and she can make every jump
+// between them.
 pub fn checked(take steps: List<Step>, take leaks: List<Leak>) -> Tower? {
   claim (result is not none)
     == (steps.size >= 2
       and steps[0] == floor_at(0)
+      and has_a_roof(steps)
       and every from in 0..steps.size - 1 { can_reach_next(steps, from) })
   claim if result is some(tower) { tower.steps == steps and tower.leaks == leaks }
 
   if steps.size < 2 or steps[0] != floor_at(0) { return none }
+  roof = steps[steps.size - 1]
+  if not roof.is_floor() { return none }
   for from in 0..steps.size - 1 {
-    if not can_reach_next(steps, from) { return none }
+    if steps[from].top >= roof.top or not can_reach_next(steps, from) { return none }
   }
 
   Tower { steps, leaks }

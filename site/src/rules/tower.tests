@@ -10,6 +10,11 @@ test "a tower is refused if any one jump is too high, or it has no ground" {
   expect checked([], []) is none
 }
 
+test "a tower is refused if she could fall off its last step" {
+  steps = [floor_at(0), low_step]
+  expect can_reach_next(steps, 0) and checked(steps, []) is none
+}
+
 test "floors are counted, and other steps aren't" {
   tower = checked([floor_at(0), low_step, floor_at(150 * px)], []) else panic("it can be climbed")
   expect [0, 149 * px, 150 * px].map(y => tower.floors_below(y)) == [0, 0, 1]
