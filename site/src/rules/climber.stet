@@ -46,6 +46,13 @@ pub fn Climber.advance(edit self, steps: [Step], stride: Stride) {
   @body = @body.moved(steps, dx, dy)
 }
 
+// The climber a tick later, which lets a claim speak of her real moves.
+pub spec fn Climber.after(self, steps: [Step], stride: Stride) -> Climber {
+  var later = self
+  later.advance(steps, stride)
+  later
+}
+
 // An open umbrella slows a fast fall over a few ticks, and doesn't stop it dead.
 fn next_fall(dy: Int, is_floating: Bool) -> Int {
   if not is_floating { return max(dy - gravity, -fastest_fall) }

@@ -130,6 +130,14 @@ pub fn Game.idle(edit self) {
 pub fn Game.advance(edit self, controls: Controls) {
   claim identical(@tower, old @tower) and @now == old @now + 1
   claim is_solid_move(@tower.steps, old @climber.body, @climber.body)
+
+  // She moves just as the pilot's climber did when the tower was checked, but can't float by a
+  // bowl.
+  claim @climber == (old @climber).after(@tower.steps, Stride {
+    ..controls.stride,
+    floats: controls.stride.floats and not old @water.umbrella.is_upturned,
+  })
+
   claim @has_no_stray_drop(old @water)
   claim @has_lost_no_drop(old @water)
   claim @water.has_wetted(old @water.wetness, @now)

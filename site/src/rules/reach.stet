@@ -1,6 +1,6 @@
 // Whether she can get from one step to another. There's no formula for her reach that could drift
 // from the game. A pilot tries the jump, with the same Climber and the same keys as the player has.
-import ./body { resting }
+import ./body { is_supported, resting }
 import ./climber { Climber, Heading, Stride, run_grip }
 import ./steps { Step, px }
 
@@ -24,16 +24,47 @@ pub fn steer(climber: Climber, x: Int) -> Heading {
   0
 }
 
+// `path` is her at each tick, and each follows from the last by something that a player can press.
+spec fn is_playable(steps: [Step], path: [Climber]) -> Bool {
+  every tick in 1..path.size {
+    any stride: Stride { path[tick - 1].after(steps, stride) == path[tick] }
+  }
+}
+
+// Some keys take her from a standstill on one step to the other. This says nothing of the pilot.
+pub spec fn is_in_reach(steps: [Step], from: Int, to: Int) -> Bool {
+  any path: List<Climber> { is_way_between(steps, from, to, path) }
+}
+
+spec fn is_way_between(steps: [Step], from: Int, to: Int, path: [Climber]) -> Bool {
+  path.size > 0
+    and path[0] == Climber { body: path[0].body }
+    and path[0].body.ground == from
+    and path[0].body.dx == 0
+    and is_supported(steps, path[0].body)
+    and is_playable(steps, path)
+    and path[path.size - 1].body.ground == to
+}
+
 // The index of the step that she lands on, when the pilot jumps from one step for the next.
 pub fn landing_of_jump(steps: [Step], from: Int, floats: Bool) -> Int? {
+  claim if result is some(to) { is_in_reach(steps, from, to) }
+
   (here, next) = (steps[from], steps[from + 1])
   aim = nearest_footing(next, here)
   var climber = Climber { body: resting(steps, from, nearest_footing(here, next)) }
+  spec start = climber
+  spec var path: List<Climber> = [climber]
   for tick in 0..longest_jump_ticks {
+    invariant path.size == tick + 1 and path[0] == start and path[tick] == climber
+    invariant is_playable(steps, path)
+
     climber.advance(steps, Stride { heading: steer(climber, aim), jumps: tick == 0, floats })
+    spec path = path + [climber]
     if climber.is_standing() { break }
   }
 
+  prove if climber.body.ground is some(to) { is_way_between(steps, from, to, path) }
   climber.body.ground
 }
 

@@ -1,5 +1,5 @@
 // A tower that can be climbed. The only way to get one is through `checked`.
-import ./reach { can_reach_next }
+import ./reach { can_reach_next, is_in_reach }
 import ./steps { Step, floor_at, tower_width }
 
 // A leak drips once in `period` ticks, somewhere within `spread` to the right of `x`.
@@ -11,6 +11,7 @@ pub fn Leak.is_rain(self) -> Bool { @spread > 1 }
 pub type Tower { pub readonly steps: List<Step>, pub readonly leaks: List<Leak> }
   claim @steps.size >= 2 and @steps[0] == floor_at(0)
   claim every from in 0..@steps.size - 1 { can_reach_next(@steps, from) }
+  claim every from in 0..@steps.size - 1 { is_in_reach(@steps, from, from + 1) }
   claim has_a_roof(@steps)
 
 // The last step is a floor that's over all the others, so there's no falling off it.

@@ -165,12 +165,12 @@ pub fn Water.meet_umbrella(edit self, holder: Body, now: Int) {
   // It takes as many of those that hit it as it has room for, and never one from anywhere else.
   claim @umbrella.caught - old @umbrella.caught == catchable(old @drops, old @umbrella, holder)
 
-  claim every drop in old @drops { @drops.has(drop) or is_at_umbrella(holder, drop.body) }
+  claim every drop in old @drops { @drops.has(drop) or falls_into_umbrella(drop, holder) }
 
   // One that's shed bounces from the very place where it hit.
   claim every drop in @drops {
     any was in old @drops {
-      drop == was or (is_at_umbrella(holder, was.body) and drop.body.is_at(was.body))
+      drop == was or (falls_into_umbrella(was, holder) and drop.body.is_at(was.body))
     }
   }
 
