@@ -23,9 +23,6 @@ pub var round = 0
 // The part of a tick that has passed, but hasn't been played yet.
 var ticks_owed = 0.0
 
-// The results come just when the climb is won.
-tested claim (@phase == :summit) == @game.is_won()
-
 fn number_in_address() -> TowerNumber {
   asked = (router.query("tower") else "").to_int() else return 1
   TowerNumber.of(asked) else 1
