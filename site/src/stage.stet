@@ -3,6 +3,7 @@ import browser
 import ./paint/camera { Screen }
 import ./paint/framing
 import ./paint/scene { Scene, Shot }
+import ./rules/sight { Sight }
 import ./session
 
 // A hidden tab gets no frames, so a long gap counts as a short one.
@@ -21,7 +22,6 @@ pub view Stage() {
 }
 
 fn run(canvas: HTMLCanvasElement) {
-  pen = canvas.get_context("2d") else return
   var scene = Scene { camera: current_shot().target }
   var last_frame: F64? = none
   loop {
@@ -32,9 +32,9 @@ fn run(canvas: HTMLCanvasElement) {
 
     shot = current_shot()
     sharpness = min(window.device_pixel_ratio, most_sharpness)
-    fit(canvas, shot.screen, sharpness)
-    scene.advance(session.game, shot, seconds)
-    scene.paint(pen, session.game, shot, sharpness)
+    sight = Sight.of(session.game)
+    scene.advance(sight, shot, seconds)
+    scene.paint(canvas, sight, shot, sharpness)
   }
 }
 
@@ -52,12 +52,4 @@ fn current_shot() -> Shot {
 fn screen_size() -> Screen {
   (width, height) = Window.size()
   Screen { width: F64(max(width, 1)), height: F64(max(height, 1)) }
-}
-
-// Setting a canvas's size wipes it, so this only does that when the window has changed.
-fn fit(canvas: HTMLCanvasElement, screen: Screen, sharpness: F64) {
-  width = (screen.width * sharpness).to_int_clamped(1, 16384)
-  height = (screen.height * sharpness).to_int_clamped(1, 16384)
-  if canvas.width != width { canvas.width = width }
-  if canvas.height != height { canvas.height = height }
 }

@@ -1,7 +1,7 @@
 // Paints the climber in her yellow raincoat. Her feet are at the origin, and she faces right.
 import browser
 import math { pi }
-import ../rules/game { Game }
+import ../rules/sight { Sight }
 import ./brush { Pen, add_line, fill_oval, glow, stroke_with }
 import ./camera { drawn_at, easing, mix, pixels }
 import ./canopy { paint_umbrella }
@@ -23,8 +23,8 @@ pub data Pose {
   was_standing: Bool = true,
 }
 
-pub fn Pose.advance(edit self, game: Game, seconds: F64) {
-  (climber, umbrella) = (game.climber, game.water.umbrella)
+pub fn Pose.advance(edit self, sight: Sight, seconds: F64) {
+  (climber, umbrella) = (sight.climber, sight.water.umbrella)
   @flip = mix(@flip, if umbrella.is_upturned { -1.0 } else { 1.0 }, easing(16.0, seconds))
   @billow = mix(@billow, if climber.is_floating { 1.0 } else { 0.0 }, easing(12.0, seconds))
   has_landed = climber.is_standing() and not @was_standing
@@ -38,8 +38,8 @@ pub fn Pose.advance(edit self, game: Game, seconds: F64) {
   @twirl = if is_turning { turned.floor_mod(2.0 * pi) } else { 0.0 }
 }
 
-pub fn paint_climber(pen: Pen, game: Game, pose: Pose, lag: F64, seconds: F64) {
-  climber = game.climber
+pub fn paint_climber(pen: Pen, sight: Sight, pose: Pose, lag: F64, seconds: F64) {
+  climber = sight.climber
   (x, y) = drawn_at(climber.body, lag)
   speed = pixels(climber.body.dx)
   glow(pen, x, y + 26.0, 78.0, "255 190 90", 0.13)
@@ -48,7 +48,7 @@ pub fn paint_climber(pen: Pen, game: Game, pose: Pose, lag: F64, seconds: F64) {
   pen.translate(x, y)
   pen.scale(1.0 + 0.14 * pose.squash, 1.0 - 0.14 * pose.squash)
   pen.rotate(-0.025 * speed + 0.07 * pose.billow * (seconds * 5.0).sin_full_range())
-  paint_umbrella(pen, game.water.umbrella, climber.facing, pose, seconds)
+  paint_umbrella(pen, sight.water.umbrella, climber.facing, pose, seconds)
 
   // As she turns she narrows, but never to nothing.
   width = pose.twirl.cos()

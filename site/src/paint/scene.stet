@@ -1,6 +1,8 @@
 // Puts a frame together, and keeps what has to carry over from one frame to the next.
 import browser
-import ../rules/game { Game, ticks_in_a_second }
+import ../rules/game { Landing, ticks_in_a_second }
+import ../rules/sight { Sight }
+import ../rules/tower { Tower }
 import ./brush { Pen, fade }
 import ./camera { Bounds, Camera, Screen, easing, mix, pixels }
 import ./dawn { paint_dawn }
@@ -19,12 +21,13 @@ pub data Shot { screen: Screen, target: Camera, lag: F64, is_paused: Bool }
 
 pub data Scene { camera: Camera, pose: Pose = Pose {}, seconds_on_roof: F64 = 0.0 }
 
-pub fn Scene.advance(edit self, game: Game, shot: Shot, seconds: F64) {
-  if not shot.is_paused { @pose.advance(game, seconds) }
-  if game.is_won() { @seconds_on_roof += seconds }
+pub fn Scene.advance(edit self, sight: Sight, shot: Shot, seconds: F64) {
+  is_won = sight.tower is not none
+  if not shot.is_paused { @pose.advance(sight, seconds) }
+  if is_won { @seconds_on_roof += seconds }
 
   // The camera pulls back slowly at daybreak, to keep pace with the light.
-  rate = if game.is_won() { 3.5 * @daylight().powi(2) + 0.12 } else { 3.5 }
+  rate = if is_won { 3.5 * @daylight().powi(2) + 0.12 } else { 3.5 }
   @camera = @camera.toward(shot.target, easing(rate, seconds))
 }
 
@@ -34,28 +37,40 @@ fn Scene.daylight(self) -> F64 {
 }
 
 // `sharpness` is how many of the canvas's pixels there are to one of the screen's.
-pub fn Scene.paint(self, pen: Pen, game: Game, shot: Shot, sharpness: F64) {
+pub fn Scene.paint(self, canvas: HTMLCanvasElement, sight: Sight, shot: Shot, sharpness: F64) {
+  fit(canvas, shot.screen, sharpness)
+  pen = canvas.get_context("2d") else return
   view = @camera.bounds(shot.screen)
   scale = @camera.zoom * sharpness
   pen.set_transform(scale, 0, 0, -scale, -view.left * scale, view.top * scale)
   pen.line_cap = :round
   pen.line_join = :round
 
-  now = F64(game.now) - shot.lag
+  now = F64(sight.now) - shot.lag
   seconds = now / F64(ticks_in_a_second)
-  if @daylight() < 1.0 { @paint_night(pen, view, game, shot.lag, seconds) }
-  if @daylight() > 0.0 { @paint_day(pen, view, game, seconds) }
-  paint_leaks(pen, view, game.tower.leaks, game.now)
-  paint_water(pen, view, game.water, game.now, shot.lag, @daylight() < 0.2)
-  paint_climber(pen, game, @pose, shot.lag, seconds)
-  if game.landings_on_faith.last() is some(latest) {
+  if @daylight() < 1.0 { @paint_night(pen, view, sight, shot.lag, seconds) }
+  if sight.tower is some(tower) and @daylight() > 0.0 { @paint_day(pen, view, tower, seconds) }
+  paint_leaks(pen, view, sight.leaks, sight.now)
+  paint_water(pen, view, sight.water, sight.now, shot.lag, @daylight() < 0.2)
+  paint_climber(pen, sight, @pose, shot.lag, seconds)
+  if sight.landings_on_faith.last() is some(latest) {
     paint_sparkle(pen, latest, now - F64(latest.tick))
   }
 
-  if @daylight() > 0.0 { @paint_landings(pen, game) }
+  if sight.tower is some(tower) and @daylight() > 0.0 {
+    @paint_landings(pen, tower, sight.landings_on_faith)
+  }
 }
 
-fn Scene.paint_night(self, pen: Pen, view: Bounds, game: Game, lag: F64, seconds: F64) {
+// Setting a canvas's size wipes it, so this only does that when the window has changed.
+fn fit(canvas: HTMLCanvasElement, screen: Screen, sharpness: F64) {
+  width = (screen.width * sharpness).to_int_clamped(1, 16384)
+  height = (screen.height * sharpness).to_int_clamped(1, 16384)
+  if canvas.width != width { canvas.width = width }
+  if canvas.height != height { canvas.height = height }
+}
+
+fn Scene.paint_night(self, pen: Pen, view: Bounds, sight: Sight, lag: F64, seconds: F64) {
   paint_dark(pen, view)
   paint_mist(pen, view, seconds)
   if view.bottom > 0.0 { return }
@@ -64,24 +79,24 @@ fn Scene.paint_night(self, pen: Pen, view: Bounds, game: Game, lag: F64, seconds
   pen.save()
   pen.transform(1, 0, 0.06 * (seconds * 2.0).sin_full_range(), -0.8, 0, 0)
   pen.global_alpha = 0.7
-  paint_climber(pen, game, @pose, lag, seconds)
+  paint_climber(pen, sight, @pose, lag, seconds)
   pen.restore()
   paint_pool(pen, view, seconds)
 }
 
 // The height down to which the light has come. It starts slowly, while the camera is still close.
-fn Scene.lit_down_to(self, game: Game) -> F64 {
-  mix(pixels(game.tower.height()) + 230.0, -100.0, @daylight().pow(1.5))
+fn Scene.lit_down_to(self, tower: Tower) -> F64 {
+  mix(pixels(tower.height()) + 230.0, -100.0, @daylight().pow(1.5))
 }
 
-fn Scene.paint_day(self, pen: Pen, view: Bounds, game: Game, seconds: F64) {
-  paint_dawn(pen, view, pixels(game.tower.height()), min(@daylight() * 1.5, 1.0), seconds)
-  edge = @lit_down_to(game)
+fn Scene.paint_day(self, pen: Pen, view: Bounds, tower: Tower, seconds: F64) {
+  paint_dawn(pen, view, pixels(tower.height()), min(@daylight() * 1.5, 1.0), seconds)
+  edge = @lit_down_to(tower)
   pen.save()
   pen.begin_path()
   pen.rect(view.left, edge, view.right - view.left, max(view.top - edge, 0.0))
   pen.clip()
-  paint_tower(pen, view, game.tower, seconds)
+  paint_tower(pen, view, tower, seconds)
   if @daylight() < 1.0 {
     pen.fill_style =
       fade(pen, edge, "rgb(255 236 190 / 0.85)", edge + 110.0, "rgb(255 220 160 / 0)")
@@ -91,9 +106,9 @@ fn Scene.paint_day(self, pen: Pen, view: Bounds, game: Game, seconds: F64) {
   pen.restore()
 }
 
-fn Scene.paint_landings(self, pen: Pen, game: Game) {
-  for index, landing in game.landings_on_faith {
-    if pixels(landing.place.y) < @lit_down_to(game) { continue }
+fn Scene.paint_landings(self, pen: Pen, tower: Tower, landings: [Landing]) {
+  for index, landing in landings {
+    if pixels(landing.place.y) < @lit_down_to(tower) { continue }
     paint_landing(pen, landing, index + 1, 1.0 / @camera.zoom)
   }
 }
