@@ -44,51 +44,50 @@ pub fn is_her_at(tab: BrowserTab, x: F64, y: F64 = 0.0) -> Bool {
 // Climbs tower 1 up to a step by the keys, and returns the game as the rules say that it went. It
 // leaves the window small, which is quicker to draw.
 pub fn climb_to(tab: BrowserTab, step: Int) -> Game {
-  tab.resize(250, 140)
-  (spells, game) = plan_climb(step)
-  var held = List<Text>()
-  for spell in spells {
-    for key in held.filter(key => not spell.keys.has(key)) { tab.key_up(key) }
-    for key in spell.keys.filter(key => not held.has(key)) { tab.key_down(key) }
-    held = spell.keys
-    wait(50ms * spell.frames)
-  }
-
-  for key in held { tab.key_up(key) }
-  game
+  var player = Player(tab)
+  player.climb_to(step)
+  player.game
 }
 
-// Some frames for which the same keys are held.
-data Spell { keys: List<Text>, frames: Int }
+// Plays tower 1 on a page that has just begun, and plays the same ticks by the rules in `game`.
+pub type Player {
+  tab: BrowserTab,
+  pub readonly game: Game,
+  keys: List<Text> = [],
+  // The page is left to fall behind for as long as the same keys are held.
+  frames_behind: Int = 0,
+}
 
-// She first fills the umbrella at the foot of the stairs, walks off, spins once and spills the
-// rest.
-const opening: List<Spell> = [
-  Spell { keys: ["right"], frames: 5 },
-  Spell { keys: ["down"], frames: 110 },
-  Spell { keys: ["left"], frames: 12 },
-  Spell { keys: ["x"], frames: 10 },
-  Spell { keys: ["down"], frames: 1 },
-]
-
-fn plan_climb(step: Int) -> (List<Spell>, Game) {
-  var game = Game(builder.build(1))
+pub fn Player.new(tab: BrowserTab) -> Player {
+  var player = Player { tab, game: Game(builder.build(1)) }
 
   // The water has had its head start, and 200 ms on the title. Its timing decides where the
   // drops go that bounce off her umbrella.
-  for _ in 0..240 + 12 { game.idle() }
-  var spells: List<Spell> = [Spell { keys: [], frames: 0 }]
-  for spell in opening {
-    for _ in 0..spell.frames { play_frame(edit game, edit spells, spell.keys) }
+  for _ in 0..240 + 12 { player.game.idle() }
+
+  // She first fills the umbrella at the foot of the stairs, walks off, spins once and spills the
+  // rest.
+  tab.resize(250, 140)
+  for (key, frames) in [("right", 5), ("down", 110), ("left", 12), ("x", 10), ("down", 1)] {
+    for _ in 0..frames { player.play_frame([key]) }
   }
 
-  while game.last_step < step {
-    expect game.now < 9000
-    keys = autopilot_keys(game, spells[spells.size - 1].keys.has("space"))
-    play_frame(edit game, edit spells, keys)
+  player
+}
+
+pub fn Player.climb_to(edit self, step: Int) {
+  @tab.resize(250, 140)
+  while @game.last_step < step {
+    expect @game.now < 9000
+    @play_frame(autopilot_keys(@game, @keys.has("space")))
   }
 
-  (spells, game)
+  @hold_only([])
+}
+
+pub fn Player.stand(edit self, frames: Int) {
+  for _ in 0..frames { @play_frame([]) }
+  @hold_only([])
 }
 
 // One long press of Space both jumps and floats, so it's let go before the next jump.
@@ -104,18 +103,27 @@ fn autopilot_keys(game: Game, is_space_down: Bool) -> List<Text> {
 }
 
 // Plays as the page will be played, with three ticks to each frame.
-fn play_frame(edit game: Game, edit spells: List<Spell>, keys: [Text]) {
-  pressed = keys.filter(key => not spells[spells.size - 1].keys.has(key))
+fn Player.play_frame(edit self, keys: [Text]) {
+  pressed = keys.filter(key => not @keys.has(key))
   heading = if keys.has("left") { -1 } else if keys.has("right") { 1 } else { 0 }
   stride = Stride { heading, floats: keys.has("space") }
-  game.advance(Controls {
+  @game.advance(Controls {
     stride: Stride { ..stride, jumps: pressed.has("space") },
     turns: pressed.has("down"),
     spins: pressed.has("x"),
   })
 
-  for _ in 0..2 { game.advance(Controls { stride }) }
+  for _ in 0..2 { @game.advance(Controls { stride }) }
 
-  if keys != spells[spells.size - 1].keys { spells.push(Spell { keys, frames: 0 }) }
-  spells[spells.size - 1].frames += 1
+  if keys != @keys { @hold_only(keys) }
+  @frames_behind += 1
+}
+
+// Lets the page catch up, and then changes the keys.
+fn Player.hold_only(edit self, keys: [Text]) {
+  wait(50ms * @frames_behind)
+  @frames_behind = 0
+  for key in @keys.filter(key => not keys.has(key)) { @tab.key_up(key) }
+  for key in keys.filter(key => not @keys.has(key)) { @tab.key_down(key) }
+  @keys = keys
 }
