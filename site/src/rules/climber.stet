@@ -1,6 +1,6 @@
 // How the climber runs, jumps and floats. A tick is a sixtieth of a second.
 import ./body { Body, gravity, is_solid_move }
-import ./steps { Step }
+import ./steps { Step, tower_width }
 
 pub const run_speed = 320
 pub const run_grip = 40
@@ -29,6 +29,16 @@ pub fn Climber.is_standing(self) -> Bool { @body.ground is not none }
 
 pub fn Climber.advance(edit self, steps: [Step], stride: Stride) {
   claim is_solid_move(steps, old @body, @body)
+
+  // Nothing but a step holds her up, and nothing but a wall stops her running.
+  claim if @body.ground is none {
+    @body.y == old @body.y + @body.dy
+      and (@body.dy < old @body.dy or @body.dy <= -float_speed or @body.dy == jump_speed)
+  }
+
+  claim @body.x == 0
+    or @body.x == tower_width - 1
+    or (@body.x == old @body.x + @body.dx and (@body.dx - old @body.dx).abs() <= run_grip)
 
   @foothold_ticks = if @is_standing() { grace_ticks } else { max(@foothold_ticks - 1, 0) }
   @wish_ticks = if stride.jumps { grace_ticks } else { max(@wish_ticks - 1, 0) }

@@ -29,7 +29,7 @@ pub spec fn Drop.may_move_to(self, steps: [Step], to: Body) -> Bool {
   is_solid_move(steps, from, to)
     and (if to.ground is none { to.y == from.y + dy } else { from.y + dy <= to.y <= from.y })
     and if is_running {
-      (to.x - from.x).abs() <= trickle_speed
+      to.x == max(from.x - trickle_speed, 0) or to.x == min(from.x + trickle_speed, tower_width - 1)
     } else {
       to.x == (from.x + from.dx).clamp(0, tower_width - 1)
     }

@@ -117,6 +117,8 @@ spec fn Game.has_lost_no_drop(self, before: Water) -> Bool {
 // A tick in which the water runs, but the climb's clock doesn't.
 pub fn Game.idle(edit self) {
   claim identical(self, Game { ..old self, water: @water, now: old @now + 1 })
+  claim @water.umbrella.thrown == old @water.umbrella.thrown
+  claim @water.umbrella.spilled == old @water.umbrella.spilled
   claim @has_no_stray_drop(old @water)
   claim @has_lost_no_drop(old @water)
   claim @water.has_wetted(old @water.wetness, @now)

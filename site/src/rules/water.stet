@@ -154,6 +154,7 @@ pub fn Water.flow(edit self, steps: [Step], now: Int) {
 // The umbrella catches what falls into it, if it can, and sheds the rest.
 pub fn Water.meet_umbrella(edit self, holder: Body, now: Int) {
   claim identical(@wetness, old @wetness)
+  claim @umbrella.thrown == old @umbrella.thrown and @umbrella.spilled == old @umbrella.spilled
   claim every splash in @splashes {
     (old @splashes).has(splash)
       or ((splash.x - holder.x).abs() <= rim_radius and splash.y == holder.y + rim_height)
