@@ -4,7 +4,7 @@ stet 56 sha384:658c0ceddce032c2ec93ad0d6c2df790ca35b82e3f3ce2910de0543e517042ed5
 limits site
   may connect to self
 
-  // Only the painters draw, and they can't read the game. They're given a Sight, which hides the steps.
+  // Only the painters draw, and they can't read the game. Their Sight of it hides the steps.
   only site/src/paint/ may use Canvas
   only site/src/app, site/src/hud, site/src/menus, site/src/results, site/src/stage may use site/src/session.stet
 

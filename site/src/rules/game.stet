@@ -133,8 +133,7 @@ pub fn Game.advance(edit self, controls: Controls) {
   claim identical(@tower, old @tower) and @now == old @now + 1
   claim is_solid_move(@tower.steps, old @climber.body, @climber.body)
 
-  // She moves just as the pilot's climber did when the tower was checked, but can't float by a
-  // bowl.
+  // She has the moves that the tower was checked with, except that a bowl doesn't float.
   claim @climber == (old @climber).after(@tower.steps, Stride {
     ..controls.stride,
     floats: controls.stride.floats and not old @water.umbrella.is_upturned,
@@ -144,16 +143,11 @@ pub fn Game.advance(edit self, controls: Controls) {
   claim @has_lost_no_drop(old @water)
   claim @water.has_wetted(old @water.wetness, @now)
 
-  // A drop is thrown only in a spin that she asked for, and one is spilled only when she turns it
-  // over.
-  claim @water.umbrella.thrown - old @water.umbrella.thrown
-    == if old @water.umbrella.is_spinning()
-        or (controls.spins and not controls.turns and old @water.umbrella.held > 0) {
-          1
-        } else {
-          0
-        }
-
+  // A spin throws a drop in each tick, wherever she is, and only she starts one or spills any.
+  spec starts_spin = controls.spins and not controls.turns and old @water.umbrella.held > 0
+  spec throws = starts_spin or old @water.umbrella.left_in_spin > 0
+  claim if throws { @water.umbrella.thrown == old @water.umbrella.thrown + 1 }
+  claim if not throws { @water.umbrella.thrown == old @water.umbrella.thrown }
   claim controls.turns or @water.umbrella.spilled == old @water.umbrella.spilled
 
   claim every step: Int {

@@ -19,20 +19,18 @@ const throw_spacing = 33
 const throw_order = [3, 6, 2, 5, 1, 8, 4, 7, 0]
 const throw_ticks = 29
 
-// Nothing leaves the umbrella faster than this, across or up or down.
-const fastest_throw = 10 * px
-
 // Within the umbrella's width, and from the bottom of its bowl to just over its rim. The numbers
 // are written out, so that a slip in the constants above is caught.
 pub spec fn is_at_umbrella(holder: Body, drop: Body) -> Bool {
   (drop.x - holder.x).abs() <= 26 * px and 33 * px <= drop.y - holder.y <= 68 * px
 }
 
+// The limit on its speed keeps a drop from starting there and being anywhere a tick later.
 pub spec fn is_leaving_umbrella(holder: Body, drop: Body) -> Bool {
   is_at_umbrella(holder, drop)
     and drop.ground is none
-    and drop.dx.abs() <= fastest_throw
-    and drop.dy.abs() <= fastest_throw
+    and drop.dx.abs() <= 10 * px
+    and drop.dy.abs() <= 10 * px
 }
 
 // `step` is none for a drop that hit the umbrella.
@@ -228,6 +226,13 @@ fn shed(drop: Drop, holder: Body, now: Int) -> Drop {
 
 // Whatever the umbrella held falls straight down past her.
 pub fn Water.turn_umbrella(edit self, holder: Body) {
+  claim if old @umbrella.is_spinning() {
+    identical(@umbrella, old @umbrella)
+  } else {
+    @umbrella.is_upturned != old @umbrella.is_upturned and @umbrella.held == 0
+  }
+
+  claim @umbrella.thrown == old @umbrella.thrown and @umbrella.caught == old @umbrella.caught
   claim @drops.size - old @drops.size == old @umbrella.held - @umbrella.held
   claim (old @drops).is_prefix_of(@drops)
   claim every drop in @drops[old @drops.size..] { is_leaving_umbrella(holder, drop.body) }
