@@ -30,44 +30,87 @@ A touch screen gets buttons for these. There are 999 towers, and `?tower=12` lin
 - A step stays wet for 14 seconds after the last drop has run over it.
 - She and the drops pass through steps from below. Each of the five storeys has a floor from wall to
   wall, so a fall costs one storey at most.
-- A landing is *on faith* if it's her first on that step, and no water shows within about 16 pixels
+- A landing is *on faith* if it's her first on that step, and no water shows within 16 pixels
   of her feet. Landing again where she has stood is memory, and doesn't count.
 
 ## The rules that it keeps
 
+The proofs are about `site/src/rules/`, for any tower and any keys. They're about calls that return,
+and don't rule out a panic. That the page hands the keys to the rules, and shows what they say, is
+only tested.
+
 **Drops and the climber collide with exactly the same hidden shapes.** Both are moved by one
-function, `Body.moved`, which isn't told whose body it has. It's proved that a move of hers or of a
-drop's never goes down through a step, that throughout a game neither rests anywhere but on one of
-that tower's steps, and that every wet mark lies wholly on such a step. That the marks are drawn in
-the right place is only tested.
+function, `Body.moved`, which isn't told whose body it has.
+
+- Proved, of every tick of a game: neither she nor any drop goes down through a step, or rests
+  anywhere but on one of that tower's steps. Nothing else holds her up, and only a step or the
+  umbrella cuts a drop's fall short. She never falls under a floor that she has stood on.
+- Proved: each drop has made one move, from where it was, from a leak or from her umbrella, and none
+  vanishes but at a drain or the umbrella.
+- Only tested: that the leaks drip, which way a drop runs or bounces, and the speed that it keeps.
+
+**Water shows just where it has been.**
+
+- Proved: a drop that rests on a step wets the spot under it, and every wet mark lies wholly on a
+  step. No other mark is made, renewed or wiped. That last claim leaves out the spot beside each
+  wall, where a drop may drain in the tick that it arrives.
+- Proved, of the two functions that make splashes: each is under a drop or at the umbrella.
+- Only tested: that the marks are drawn in the right place, in every storey of tower 1.
 
 **Each required jump is checked against her real reach when the tower is built.** A pilot tries the
 jump from each step to the next with the game's own climber, from a standstill and 12 pixels short
-of the edge. This is checked on every build, and it's proved that no `Tower` can exist without
-having passed. That all 999 towers do pass is tested. So is that the pilot's jumps add up to a climb
-in the game itself, in 12 towers by the rules and in one by the page's keys.
+of the edge. This is checked on every build, and a build that failed would panic.
 
-**A spin throws only drops that were caught, one for one.** It's proved that each drop that counts
-as caught was taken from the tower's drops, that each one thrown leaves the umbrella and adds just
-one there, and that those caught always equal those held, thrown and spilled. Which drops hit the
-umbrella, and where a spin sends them, is only tested. The specks of spray at a splash are
-decoration, and wet nothing.
+- Proved: no `Tower` can exist without having passed. In one that has, some keys take her from a
+  standstill on each step to the next, and the game moves her by the same rule as the pilot, except
+  that a bowl doesn't float.
+- Only tested: that all 999 towers do pass, how high and far she jumps, and that she can get from
+  each landing to the next take-off. She climbs all 999 in one go without the water, 12 in the whole
+  game, and one by the page's keys.
 
-**Every landing made on faith is listed.** It's proved that a landing is added to the list, with its
-place, just when it's her first on that step and no water was found at her feet, and that the list
-is otherwise left alone. Finding that water is only tested.
+**A spin throws only drops that were caught, one for one.**
 
-**Nothing but water and the climber shows until the top.** This is only tested, by reading the
-canvas's pixels at a dry step before a spin, after it and once it has dried, and at every step and
-star after a whole climb. The controls, hints and figures are also only tested. The notes that are
-chosen for the sound have a test, but nobody has listened to them.
+- Proved: the drops that were caught always equal those held, thrown and spilled. Each one caught
+  was taken from the tower's drops as it fell into the umbrella, which takes all that it has room
+  for. A spin throws one drop in each tick, on a step or in mid-air, and each leaves the umbrella
+  and adds just one to the air. Nothing is thrown or spilled unless she spins or turns it.
+- Proved: a thrown or spilled drop starts at the umbrella. That means within 26 pixels of her to
+  either side, and 33 to 68 over her feet.
+- Only tested: where a spin sends its drops, that it sends the same fan in mid-air, that a spin at
+  the take-off shows the next step (in 40 towers), and that no drop slips through the umbrella
+  between two ticks. The specks of spray at a splash are decoration, and wet nothing.
 
-The proofs are about calls that return. They don't rule out a panic.
+**Every landing made on faith is listed.**
+
+- Proved: a landing is added to the list, with its step and place, just when it's her first on that
+  step and no spot that's level with her feet, and within 16 pixels of them, was wetted in the last
+  14 seconds. The list is otherwise left alone, and each landing is in the list of just one storey.
+- Only tested: which storey that is, and the stars and the paths that are drawn at the top.
+
+**The climb is won just when she lands on the roof.** That's proved, and so is that it stays won and
+stops the clock. That the results come then, and not a step earlier, is only tested.
+
+**Nothing but water and the climber shows until the top.** The mist and the pool count as water.
+There's also a second of sparks at a landing on faith, and the figures and hints over the canvas.
+
+- Proved: the painters are given a `Sight` of the game, which has the tower just when the climb is
+  won. The compiler checks, by the limits in package.stet, that no other file draws on the canvas,
+  and that the painters can't read the game that's being played.
+- Only tested: what they draw from the water, the leaks and the camera that they are given. One test
+  stops eight times on the way up tower 1, and reads the pixels of every step over the ground, the
+  walls and the air. Wet spots have to shine, and places away from her and the water have to be the
+  plain dark. Others watch a step through a spin until it dries, and find every step and star at the
+  top.
+- Not checked: that the views, which do read the game, lay no picture of it over the canvas.
+
+The controls, hints and figures are only tested. The notes that are chosen for the sound have a
+test, but nobody has listened to them.
 
 ## The code
 
 - `site/src/rules/` is the game, in whole numbers at 60 ticks a second, with no vars or views.
-- `site/src/paint/` draws it. `drips.stet` paints the water, and is never given the steps.
+- `site/src/paint/` draws it, from a `Sight`. `drips.stet` paints the water, and is never given the
+  steps.
 - `site/src/` has the state (`session`, `input`), the frame loop (`stage`), the sound and the views.
 
 It uses Stet's look, icons and dialog. It leaves out widgets/shortcuts, which runs a command at a
