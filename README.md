@@ -54,7 +54,8 @@ function, `Body.moved`, which isn't told whose body it has.
 - Proved: a drop that rests on a step wets the spot under it, and every wet mark lies wholly on a
   step. No other mark is made, renewed or wiped. That last claim leaves out the spot beside each
   wall, where a drop may drain in the tick that it arrives.
-- Proved, of the two functions that make splashes: each is under a drop or at the umbrella.
+- Proved, of the two functions that make splashes: each is under a drop, by a wall or at the
+  umbrella.
 - Only tested: that the marks are drawn in the right place, in every storey of tower 1.
 
 **Each required jump is checked against her real reach when the tower is built.** A pilot tries the
@@ -71,14 +72,14 @@ of the edge. This is checked on every build, and a build that failed would panic
 **A spin throws only drops that were caught, one for one.**
 
 - Proved: the drops that were caught always equal those held, thrown and spilled. Each one caught
-  was taken from the tower's drops as it fell into the umbrella, which takes all that it has room
-  for. A spin throws one drop in each tick, on a step or in mid-air, and each leaves the umbrella
-  and adds just one to the air. Nothing is thrown or spilled unless she spins or turns it.
+  was taken from the tower's drops as it fell into the umbrella. A spin throws one drop in each
+  tick, on a step or in mid-air, and each leaves the umbrella and adds just one to the air. Nothing
+  is thrown or spilled unless she spins or turns it.
 - Proved: a thrown or spilled drop starts at the umbrella. That means within 26 pixels of her to
   either side, and 33 to 68 over her feet.
 - Only tested: where a spin sends its drops, that it sends the same fan in mid-air, that a spin at
-  the take-off shows the next step (in 40 towers), and that no drop slips through the umbrella
-  between two ticks. The specks of spray at a splash are decoration, and wet nothing.
+  the take-off shows the next step (in 40 towers), and that in play a bowl catches what falls into
+  it, however she jumps. The specks of spray at a splash are decoration, and wet nothing.
 
 **Every landing made on faith is listed.**
 
@@ -97,7 +98,7 @@ There's also a second of sparks at a landing on faith, and the figures and hints
   won. The compiler checks, by the limits in package.stet, that no other file draws on the canvas,
   and that the painters can't read the game that's being played.
 - Only tested: what they draw from the water, the leaks and the camera that they are given. One test
-  stops eight times on the way up tower 1, and reads the pixels of every step over the ground, the
+  stops eight times on the way up tower 1, and reads the pixels of every step but the ground, the
   walls and the air. Wet spots have to shine, and places away from her and the water have to be the
   plain dark. Others watch a step through a spin until it dries, and find every step and star at the
   top.
