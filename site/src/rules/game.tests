@@ -182,3 +182,12 @@ test "every storey begins with a step that the leaks show, and the higher ones h
 
   expect steps.count(step => not wet_tops.has(step.top)) >= 10
 }
+
+test "water doesn't pile up on her umbrella while she waits beside the first step" {
+  // In tower 24 she starts with her umbrella under the end of that step.
+  var game = Game(builder.build(24))
+  stand(edit game, 30 * 60)
+  settled = game.water.drops.size
+  stand(edit game, 30 * 60)
+  expect game.water.drops.size < settled + 50
+}
