@@ -1,4 +1,5 @@
 import ./body { resting }
+import ./builder { TowerNumber }
 import ./climber { Stride }
 import ./steps { floor_at }
 import ./umbrella { capacity }
@@ -118,4 +119,30 @@ test "water on a floor runs to the walls and drains away" {
   var water = after_drips(6, false)
   for now in 0..400 { water.flow(ground, now) }
   expect (water.drops.size, water.drained) == (0, 6)
+}
+
+// Where her feet are, from one end of a step, in pixels. The ends of a floor are the walls.
+data Stance { step: u8, is_at_right_end: Bool, across: Across, below: Below }
+type Across = Int where -40 <= it <= 40
+type Below = Int where 0 <= it <= 80
+
+test "wherever she holds the umbrella, the water drains away once the leaks stop" (
+  number: TowerNumber,
+  stance: Stance,
+  is_upturned: Bool,
+) {
+  set_time_limit(5m)
+  tower = builder.build(number)
+  step = tower.steps[stance.step % tower.steps.size]
+  end = if stance.is_at_right_end { step.right } else { step.left }
+  holder = Body(end + stance.across * px, step.top - stance.below * px)
+  var water = Water()
+  if is_upturned { water.turn_umbrella(holder) }
+  for now in 0..40 * 60 {
+    if now < 5 * 60 { water.drip(tower.leaks, now) }
+    water.flow(tower.steps, now)
+    water.meet_umbrella(holder, now)
+  }
+
+  expect water.drops.size == 0 and water.drained > 0
 }
