@@ -27,6 +27,7 @@ A touch screen gets buttons for these. There are 999 towers, and `?tower=12` lin
 
 - The umbrella holds 36 drops. It can't float while it's a bowl, and turning it back spills it. A
   spin that empties it turns it back too, even in mid-air.
+- A drop that isn't caught bounces off the umbrella, three times at most, and then slips past it.
 - A step stays wet for 14 seconds after the last drop has run over it.
 - She and the drops pass through steps from below. Each of the five storeys has a floor from wall to
   wall, so a fall costs one storey at most.
@@ -47,7 +48,8 @@ function, `Body.moved`, which isn't told whose body it has.
   umbrella cuts a drop's fall short. She never falls under a floor that she has stood on.
 - Proved: each drop has made one move, from where it was, from a leak or from her umbrella, and none
   vanishes but at a drain or the umbrella.
-- Only tested: that the leaks drip, which way a drop runs or bounces, and the speed that it keeps.
+- Only tested: that the leaks drip, which way a drop runs or bounces, the speed that it keeps,
+  and that it drains away in the end, wherever she holds the umbrella.
 
 **Water shows just where it has been.**
 

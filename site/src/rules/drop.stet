@@ -9,8 +9,8 @@ const trickle_speed = 150
 const drip_speed = 30
 
 // `goes_right` is the way that it takes along a level step. It `is_flung` from a spin until it
-// lands.
-pub data Drop { body: Body, goes_right: Bool, is_flung: Bool = false }
+// lands. `bounces` counts the times that the umbrella has shed it.
+pub data Drop { body: Body, goes_right: Bool, is_flung: Bool = false, bounces: Int = 0 }
 
 pub fn Drop.is_running(self) -> Bool { @body.ground is not none }
 

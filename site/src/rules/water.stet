@@ -13,6 +13,10 @@ pub const rim_height = 54 * px
 pub const rim_radius = 26 * px
 const rim_depth = 21 * px
 
+// A wall or a step may send a drop back to the umbrella every time that it's shed. After this many
+// bounces it slips past, or the water would pile up for as long as she stood there.
+const most_bounces = 3
+
 // A spin throws a row of drops each way, this many pixels apart, which is less than the narrowest
 // step. They leave in an order that spreads out even a few of them.
 const throw_spacing = 33
@@ -184,13 +188,19 @@ pub fn Water.meet_umbrella(edit self, holder: Body, now: Int) {
       continue
     }
 
-    @splashes.push(Splash { x: drop.body.x, y: holder.y + rim_height, tick: now, step: none })
+    splash = Splash { x: drop.body.x, y: holder.y + rim_height, tick: now, step: none }
     if @umbrella.catch_drop() {
+      @splashes.push(splash)
       _ = @drops.swap_remove(index)
-    } else {
-      @drops[index] = shed(drop, holder, now)
-      index += 1
+      continue
     }
+
+    if drop.bounces < most_bounces {
+      @splashes.push(splash)
+      @drops[index] = shed(drop, holder, now)
+    }
+
+    index += 1
   }
 }
 
@@ -221,7 +231,7 @@ fn shed(drop: Drop, holder: Body, now: Int) -> Drop {
   goes_right = if offset.abs() < 8 * px { drop.goes_right } else { offset > 0 }
   speed = 150 + scatter(now) % 50
   body = Body(drop.body.x, drop.body.y, dx: if goes_right { speed } else { -speed }, dy: 340)
-  Drop { body, goes_right }
+  Drop { body, goes_right, bounces: drop.bounces + 1 }
 }
 
 // Whatever the umbrella held falls straight down past her.
