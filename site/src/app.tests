@@ -91,3 +91,12 @@ test "pressing things at random breaks nothing" {
   tab.run_random_steps(40)
   expect tab.count(role(:img)) == 1
 }
+
+test "a long press of Escape leaves the climb paused" {
+  tab = begin()
+  tab.key_down("escape")
+  wait(500ms)
+  tab.key_repeat("escape")
+  tab.key_up("escape")
+  expect tab.is_visible("Keep climbing")
+}
