@@ -100,3 +100,26 @@ test "a long press of Escape leaves the climb paused" {
   tab.key_up("escape")
   expect tab.is_visible("Keep climbing")
 }
+
+test "a key that's still held as the menu opens or closes does nothing more" {
+  set_time_limit(5m)
+  key = each("escape", "space", "enter", "down", "x")
+  ends_paused = each(true, false)
+  tab = begin()
+  tab.click("Pause")
+  if ends_paused { tab.click("Keep climbing") }
+
+  // Either the key itself opens or closes the menu, or the mouse does while it's held.
+  tab.key_down(key)
+  if tab.is_visible("Keep climbing") != ends_paused {
+    tab.click(if ends_paused { "Pause" } else { "Keep climbing" })
+  }
+
+  for _ in 0..2 {
+    tab.key_repeat(key)
+    expect tab.is_visible("Keep climbing") == ends_paused
+  }
+
+  tab.key_up(key)
+  expect tab.is_visible("Keep climbing") == ends_paused
+}
