@@ -20,7 +20,12 @@ pub view Title() {
 pub view PauseMenu() {
   var wanted: TowerNumber? = session.next_number()
 
-  <dialog.Dialog class="pause" aria-label="Paused" on.close={session.climb()}>
+  // A key that has been held since before the menu opened would close it again.
+  fn ignore_held_key(event: KeyEvent) {
+    if event.repeat and event.key is "Escape" | " " { event.prevent_default() }
+  }
+
+  <dialog.Dialog class="pause" aria-label="Paused" on.close={session.climb()} on.keydown={ignore_held_key(event)}>
     <h2>"Paused in tower {session.number}"</h2>
     <ControlList/>
     <p class="muted">
