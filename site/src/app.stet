@@ -26,7 +26,7 @@ fn press_key(event: KeyEvent) {
     return
   }
 
-  button = input.button_for_key(event.code) else return
+  button = input.button_for_key(event) else return
   event.prevent_default()
   if event.repeat { input.hold(event.code, button) } else { input.press(event.code, button) }
 }

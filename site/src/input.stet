@@ -10,8 +10,10 @@ var held = Map<Text, Button>()
 // A quick tap can begin and end between two ticks, so each press waits here for the next one.
 var pressed = Set<Button>()
 
+pub fn button_for_key(event: KeyEvent) -> Button? { button_at(event.code) }
+
 // Keys are known by where they are, so that W, A, S and D work with any layout.
-pub table button_for_key(code: Str) -> Button? {
+table button_at(code: Str) -> Button? {
   "ArrowLeft" or "KeyA"          => :left
   "ArrowRight" or "KeyD"         => :right
   "ArrowUp" or "KeyW" or "Space" => :jump
