@@ -10,16 +10,28 @@ var held = Map<Text, Button>()
 // A quick tap can begin and end between two ticks, so each press waits here for the next one.
 var pressed = Set<Button>()
 
-pub fn button_for_key(event: KeyEvent) -> Button? { button_at(event.code) }
+pub fn button_for_key(event: KeyEvent) -> Button? {
+  button_named(event.key) else button_at(event.code)
+}
 
-// Keys are known by where they are, so that W, A, S and D work with any layout.
+// The page tells the player to press these, so they're known by their names.
+table button_named(key: Str) -> Button? {
+  "ArrowLeft" => :left
+  "ArrowRight" => :right
+  "ArrowUp" or " " => :jump
+  "ArrowDown" => :turn
+  "x" or "X" => :spin
+  else => none
+}
+
+// These are known by where they are, so that they lie under one hand with any layout.
 table button_at(code: Str) -> Button? {
-  "ArrowLeft" or "KeyA"          => :left
-  "ArrowRight" or "KeyD"         => :right
-  "ArrowUp" or "KeyW" or "Space" => :jump
-  "ArrowDown" or "KeyS"          => :turn
-  "KeyX" or "KeyE"               => :spin
-  else                           => none
+  "KeyA" => :left
+  "KeyD" => :right
+  "KeyW" or "Space" => :jump
+  "KeyS" => :turn
+  "KeyX" or "KeyE" => :spin
+  else => none
 }
 
 // `source` names the key or the finger.
