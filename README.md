@@ -98,14 +98,16 @@ stops the clock. That the results come then, and not a step earlier, is only tes
 There's also a second of sparks at a landing on faith, and the figures and hints over the canvas.
 
 - Proved: the painters are given a `Sight` of the game, which has the tower just when the climb is
-  won. The compiler checks, by the limits in package.stet, that no other file draws on the canvas,
-  and that the painters can't read the game that's being played.
+  won.
+- Checked by the compiler: only the painters draw on the canvas, the game is private to
+  `session.stet`, and no other file can have a tower built.
 - Only tested: what they draw from the water, the leaks and the camera that they are given. One test
   stops eight times on the way up tower 1, and reads the pixels of every step but the ground, the
   walls and the air. Wet spots have to shine, and places away from her and the water have to be the
   plain dark. Others watch a step through a spin until it dries, and find every step and star at the
   top.
-- Not checked: that the views, which do read the game, lay no picture of it over the canvas.
+- Not checked: what else `session.stet` hands out. That's the figures, the hint and the camera's
+  target, so a view has no steps to lay over the canvas.
 
 The controls, hints and figures are only tested. The notes that are chosen for the sound have a
 test, but nobody has listened to them.
@@ -115,7 +117,8 @@ test, but nobody has listened to them.
 - `site/src/rules/` is the game, in whole numbers at 60 ticks a second, with no vars or views.
 - `site/src/paint/` draws it, from a `Sight`. `drips.stet` paints the water, and is never given the
   steps.
-- `site/src/` has the state (`session`, `input`), the frame loop (`stage`), the sound and the views.
+- `site/src/` has the state (`session`, `input`), the frame loop (`stage`), where the camera looks
+  (`framing`), the sound and the views.
 
 It uses Stet's look, icons and dialog. It leaves out widgets/shortcuts, which runs a command at a
 press where the game needs to know what's held, and extra/zoomable, which would enlarge the canvas's

@@ -3,7 +3,7 @@ import icons { Icon }
 import ./input { Button }
 import ./keys { Cap }
 import ./rules/game { ticks_in_a_second }
-import ./rules/hints { Hint, hint_for }
+import ./rules/hints { Hint }
 import ./rules/storeys { Storey }
 import ./rules/umbrella { capacity }
 import ./session
@@ -25,16 +25,13 @@ table button_for(hint: Hint) -> Button? {
 }
 
 pub view Hud() {
-  live storey = session.game.storey()
-  live held = session.game.water.umbrella.held
-  live on_faith = session.game.landings_on_faith.size
-  live clock = clock_text(session.game.climb_ticks)
-  live hint = hint_for(session.game)
+  live held = session.umbrella.held
+  live clock = clock_text(session.climb_ticks)
 
   <header>
-    <div class="storey" key={@storey.name}>
-      <p class="eyebrow">"Storey {Int(@storey) + 1} of {Storey.all.size}"</p>
-      <h1>{@storey.title}</h1>
+    <div class="storey" key={session.storey.name}>
+      <p class="eyebrow">"Storey {Int(session.storey) + 1} of {Storey.all.size}"</p>
+      <h1>{session.storey.title}</h1>
     </div>
     <div class="figures">
       <p class="water">
@@ -42,7 +39,7 @@ pub view Hud() {
         <span class="gauge"><span style.width="{100 * @held / capacity}%"></span></span>
         <span class="count">{@held.with_noun("drop", "drops")}</span>
       </p>
-      <p class="faith"><Icon name={icons.sparkle}/>"{@on_faith} on faith"</p>
+      <p class="faith"><Icon name={icons.sparkle}/>"{session.on_faith} on faith"</p>
       <p role="timer">{@clock}</p>
     </div>
     <div class="buttons">
@@ -53,7 +50,7 @@ pub view Hud() {
     </div>
   </header>
   <div class="hints" role="status">
-    if @hint is some(hint) {
+    if session.hint is some(hint) {
       <p class="hint" key={hint.name}>
         if button_for(hint) is some(button) { <Cap button={button}/> }
         <span class="words">{hint.text}</span>

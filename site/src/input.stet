@@ -16,22 +16,22 @@ pub fn button_for_key(event: KeyEvent) -> Button? {
 
 // The page tells the player to press these, so they're known by their names.
 table button_named(key: Str) -> Button? {
-  "ArrowLeft" => :left
-  "ArrowRight" => :right
+  "ArrowLeft"      => :left
+  "ArrowRight"     => :right
   "ArrowUp" or " " => :jump
-  "ArrowDown" => :turn
-  "x" or "X" => :spin
-  else => none
+  "ArrowDown"      => :turn
+  "x" or "X"       => :spin
+  else             => none
 }
 
 // These are known by where they are, so that they lie under one hand with any layout.
 table button_at(code: Str) -> Button? {
-  "KeyA" => :left
-  "KeyD" => :right
+  "KeyA"            => :left
+  "KeyD"            => :right
   "KeyW" or "Space" => :jump
-  "KeyS" => :turn
-  "KeyX" or "KeyE" => :spin
-  else => none
+  "KeyS"            => :turn
+  "KeyX" or "KeyE"  => :spin
+  else              => none
 }
 
 // `source` names the key or the finger.

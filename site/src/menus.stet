@@ -25,7 +25,12 @@ pub view PauseMenu() {
     if event.repeat and event.key is "Escape" | " " { event.prevent_default() }
   }
 
-  <dialog.Dialog class="pause" aria-label="Paused" on.close={session.climb()} on.keydown={ignore_held_key(event)}>
+  <dialog.Dialog
+    class="pause"
+    aria-label="Paused"
+    on.close={session.climb()}
+    on.keydown={ignore_held_key(event)}
+  >
     <h2>"Paused in tower {session.number}"</h2>
     <ControlList/>
     <p class="muted">

@@ -1,4 +1,4 @@
-/* paint/framing.stet keeps the tower out of the room that this takes. */
+/* framing.stet keeps the tower out of the room that this takes. */
 .results {
   position: absolute;
   top: 50%;

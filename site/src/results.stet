@@ -1,7 +1,7 @@
 // What's shown beside the tower once it has been climbed.
 import icons { Icon }
 import ./hud { SoundButton, clock_text }
-import ./paint/framing { Focus }
+import ./framing { Focus }
 import ./rules/storeys { Storey }
 import ./session
 
@@ -13,7 +13,6 @@ table verdict(landings_on_faith: Int) -> Str {
 
 pub view Results() {
   var is_shown = false
-  live on_faith = session.game.landings_on_faith.size
 
   // The daybreak comes first, and by then the last jump's key has been let go.
   task wait_for_daybreak {
@@ -27,7 +26,7 @@ pub view Results() {
       <SoundButton class="sound"/>
       <h1>"It was there all along."</h1>
       <Figures/>
-      <p class="verdict">{verdict(@on_faith)}</p>
+      <p class="verdict">{verdict(session.on_faith)}</p>
       <ul>
         for storey in Storey.all.reversed() { <StoreyRow storey={storey}/> }
       </ul>
@@ -49,15 +48,15 @@ pub view Results() {
 
 view Figures() {
   <dl>
-    <div class="faith"><dt>"On faith"</dt><dd>{session.game.landings_on_faith.size}</dd></div>
-    <div><dt>"Time"</dt><dd>{clock_text(session.game.climb_ticks)}</dd></div>
-    <div><dt>"Caught"</dt><dd>{session.game.water.umbrella.caught}</dd></div>
-    <div><dt>"Flung"</dt><dd>{session.game.water.umbrella.thrown}</dd></div>
+    <div class="faith"><dt>"On faith"</dt><dd>{session.on_faith}</dd></div>
+    <div><dt>"Time"</dt><dd>{clock_text(session.climb_ticks)}</dd></div>
+    <div><dt>"Caught"</dt><dd>{session.umbrella.caught}</dd></div>
+    <div><dt>"Flung"</dt><dd>{session.umbrella.thrown}</dd></div>
   </dl>
 }
 
 view StoreyRow(storey: Storey) {
-  live landings = session.game.landings_in(storey)
+  live landings = session.landings_in(storey)
 
   <li>
     <LookButton class="name" subject={:storey(storey)}>{storey.title}</LookButton>

@@ -1,7 +1,12 @@
-// The climb that's on the screen, and how far along it is.
+// The climb that's on the screen, and how far along it is. The game has the hidden steps, so it's
+// private, and the views and the painters only get what may be shown.
 import router
 import ./input
-import ./paint/framing { Focus }
+import ./framing { Focus }
+import ./paint/camera { Camera, Screen }
+import ./rules/hints { hint_for }
+import ./rules/sight { Sight }
+import ./rules/storeys { Storey }
 import ./rules/builder { TowerNumber, tower_count }
 import ./rules/game { Game, ticks_in_a_second }
 import ./score { Before, notes_for_tick }
@@ -14,7 +19,7 @@ pub type Phase = title | climbing | paused | summit
 
 pub var phase = Phase.title
 pub var number = number_in_address()
-pub var game = new_game(number_in_address())
+var game = new_game(number_in_address())
 pub var focus = Focus.tower
 
 // This counts the games, so that whatever belongs to one can start over with the next.
@@ -22,6 +27,25 @@ pub var round = 0
 
 // The part of a tick that has passed, but hasn't been played yet.
 var ticks_owed = 0.0
+
+pub live storey = @game.storey()
+pub live umbrella = @game.water.umbrella
+pub live on_faith = @game.landings_on_faith.size
+pub live climb_ticks = @game.climb_ticks
+pub live hint = hint_for(@game)
+
+pub fn landings_in(place: Storey) -> List<Int> { @game.landings_in(place) }
+
+// A Sight borrows from the game, so it can only be lent.
+pub fn with_sight(look: fn(Sight)) { look(Sight.of(@game)) }
+
+pub fn camera_target(screen: Screen) -> Camera {
+  match @phase {
+    :title => framing.beside_title(@game, screen)
+    :climbing | :paused => framing.on_her(@game, lag(), screen)
+    :summit => framing.beside_results(@game, @focus, screen)
+  }
+}
 
 fn number_in_address() -> TowerNumber {
   asked = (router.query("tower") else "").to_int() else return 1

@@ -1,9 +1,7 @@
 // The canvas, and the loop that runs once for each frame.
 import browser
 import ./paint/camera { Screen }
-import ./paint/framing
 import ./paint/scene { Scene, Shot }
-import ./rules/sight { Sight }
 import ./session
 
 // A hidden tab gets no frames, so a long gap counts as a short one.
@@ -32,21 +30,17 @@ fn run(canvas: HTMLCanvasElement) {
 
     shot = current_shot()
     sharpness = min(window.device_pixel_ratio, most_sharpness)
-    sight = Sight.of(session.game)
-    scene.advance(sight, shot, seconds)
-    scene.paint(canvas, sight, shot, sharpness)
+    session.with_sight(sight => {
+      scene.advance(sight, shot, seconds)
+      scene.paint(canvas, sight, shot, sharpness)
+    })
   }
 }
 
 fn current_shot() -> Shot {
-  (screen, lag) = (screen_size(), session.lag())
-  target = match session.phase {
-    :title => framing.beside_title(session.game, screen)
-    :climbing | :paused => framing.on_her(session.game, lag, screen)
-    :summit => framing.beside_results(session.game, session.focus, screen)
-  }
-
-  Shot { screen, target, lag, is_paused: session.phase == :paused }
+  screen = screen_size()
+  target = session.camera_target(screen)
+  Shot { screen, target, lag: session.lag(), is_paused: session.phase == :paused }
 }
 
 fn screen_size() -> Screen {

@@ -1,8 +1,8 @@
 // Where the camera should be on the title, during the climb and at the top.
-import ../rules/game { Game }
-import ../rules/steps { tower_width }
-import ../rules/storeys { Storey }
-import ./camera { Bounds, Camera, Screen, drawn_at, following, pixels }
+import ./rules/game { Game }
+import ./rules/steps { tower_width }
+import ./rules/storeys { Storey }
+import ./paint/camera { Bounds, Camera, Screen, drawn_at, following, pixels }
 
 // results.css gives the results this much of the window: a column, or on a tall screen a share of
 // its height.
