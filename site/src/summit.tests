@@ -71,10 +71,12 @@ fn expect_fresh_start(tab: BrowserTab) {
 test "at the top the whole staircase appears, with every landing made on faith" {
   set_time_limit(10m)
   tab = begin()
+  expect tab.name_of(role(:img)) == "The tower, where only water and the climber can be seen"
   game = climb_to(tab, 45)
   wait(7s)
   tab.resize(1000, 560)
   wait(2500ms)
+  expect tab.name_of(role(:img)) == "The whole staircase, with a star for each landing on faith"
   expect_whole_staircase(tab, game)
   expect_a_star_for_each_landing(tab, game)
   expect_results(tab, game)
