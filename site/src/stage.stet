@@ -2,7 +2,7 @@
 import browser
 import ./paint/camera { Screen }
 import ./paint/scene { Scene, Shot }
-import ./session
+import ./session { Phase }
 
 // A hidden tab gets no frames, so a long gap counts as a short one.
 const longest_frame_seconds = 0.1
@@ -10,11 +10,16 @@ const longest_frame_seconds = 0.1
 // More pixels than this cost a lot, and the soft glows gain nothing by them.
 const most_sharpness = 2.0
 
+table description(phase: Phase) -> Str {
+  :title or :climbing or :paused => "The tower, where only water and the climber can be seen"
+  :summit                        => "The whole staircase, with a star for each landing on faith"
+}
+
 pub view Stage() {
   <canvas
     key={session.round}
     role="img"
-    aria-label="The tower, where only water and the climber can be seen"
+    aria-label={description(session.phase)}
     on.mount={await run(element)}
   ></canvas>
 }
