@@ -47,6 +47,7 @@ function, `Body.moved`, which isn't told whose body it has.
 - Proved, of every tick of a game: neither she nor any drop goes down through a step, or rests
   anywhere but on one of that tower's steps. Nothing else holds her up, and only a step or the
   umbrella cuts a drop's fall short. She never falls under a floor that she has stood on.
+- Proved: she can only jump from a step, or within 7 ticks of leaving one, and then just once.
 - Proved: each drop has made one move, from where it was, from a leak or from her umbrella, and none
   vanishes but at a drain or the umbrella.
 - Only tested: that the leaks drip, which way a drop runs or bounces, the speed that it keeps,
@@ -75,14 +76,15 @@ of the edge. This is checked on every build, and a build that failed would panic
 **A spin throws only drops that were caught, one for one.**
 
 - Proved: the drops that were caught always equal those held, thrown and spilled. Each one caught
-  was taken from the tower's drops as it fell into the umbrella. A spin throws one drop in each
-  tick, on a step or in mid-air, and each leaves the umbrella and adds just one to the air. Nothing
-  is thrown or spilled unless she spins or turns it.
+  was taken from the tower's drops as it fell into the umbrella, and a bowl with room takes every
+  drop that ends a tick falling in its mouth, except a spin's own.
+- Proved: a spin throws one drop in each tick, on a step or in mid-air, and each leaves the umbrella
+  and adds just one to the air. Nothing is thrown or spilled unless she spins or turns it.
 - Proved: a thrown or spilled drop starts at the umbrella. That means within 26 pixels of her to
   either side, and 33 to 68 over her feet.
 - Only tested: where a spin sends its drops, that it sends the same fan in mid-air, that a spin at
-  the take-off shows the next step (in 40 towers), and that in play a bowl catches what falls into
-  it, however she jumps. The specks of spray at a splash are decoration, and wet nothing.
+  the take-off shows the next step (in 40 towers), and that no drop skips the bowl between two
+  ticks, however she jumps. The specks of spray at a splash are decoration, and wet nothing.
 
 **Every landing made on faith is listed.**
 

@@ -40,6 +40,13 @@ pub fn Climber.advance(edit self, steps: [Step], stride: Stride) {
     or @body.x == tower_width - 1
     or (@body.x == old @body.x + @body.dx and (@body.dx - old @body.dx).abs() <= run_grip)
 
+  // She can't climb the air. A jump takes a step, or the 7 ticks after one, and uses those up.
+  claim if @body.dy > 0 and @body.dy >= old @body.dy {
+    (old @is_standing() or old @foothold_ticks > 0) and @foothold_ticks == 0
+  }
+
+  claim @foothold_ticks <= if old @is_standing() { 7 } else { max(old @foothold_ticks - 1, 0) }
+
   @foothold_ticks = if @is_standing() { grace_ticks } else { max(@foothold_ticks - 1, 0) }
   @wish_ticks = if stride.jumps { grace_ticks } else { max(@wish_ticks - 1, 0) }
   @is_floating = stride.floats and @body.dy < 0

@@ -121,6 +121,7 @@ pub fn Game.idle(edit self) {
   claim @water.umbrella.spilled == old @water.umbrella.spilled
   claim @has_no_stray_drop(old @water)
   claim @has_lost_no_drop(old @water)
+  claim @water.has_missed_no_drop(@climber.body)
   claim @water.has_wetted(old @water.wetness, @now)
 
   @now += 1
@@ -141,6 +142,7 @@ pub fn Game.advance(edit self, controls: Controls) {
 
   claim @has_no_stray_drop(old @water)
   claim @has_lost_no_drop(old @water)
+  claim @water.has_missed_no_drop(@climber.body)
   claim @water.has_wetted(old @water.wetness, @now)
 
   // A spin throws a drop in each tick, wherever she is, and only she starts one or spills any.

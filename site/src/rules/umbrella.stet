@@ -75,6 +75,7 @@ pub fn Umbrella.throw_drop(edit self) -> Int? {
   }
 
   claim if result is not none { @is_upturned == (@held > 0) }
+  claim if result is not none { @left_in_spin == old @left_in_spin - 1 }
 
   if not @is_spinning() { return none }
   @held -= 1

@@ -153,6 +153,11 @@ pub fn Water.flow(edit self, steps: [Step], now: Int) {
   @drained += before - @drops.size
 }
 
+// A drop only gets past a bowl that has no room for it.
+pub spec fn Water.has_missed_no_drop(self, holder: Body) -> Bool {
+  @umbrella.room() == 0 or every drop in @drops { not falls_into_umbrella(drop, holder) }
+}
+
 // The umbrella catches what falls into it, if it can, and sheds the rest.
 pub fn Water.meet_umbrella(edit self, holder: Body, now: Int) {
   claim identical(@wetness, old @wetness)
@@ -168,6 +173,7 @@ pub fn Water.meet_umbrella(edit self, holder: Body, now: Int) {
   // It takes as many of those that hit it as it has room for, and never one from anywhere else.
   claim @umbrella.caught - old @umbrella.caught == catchable(old @drops, old @umbrella, holder)
 
+  claim @has_missed_no_drop(holder)
   claim every drop in old @drops { @drops.has(drop) or falls_into_umbrella(drop, holder) }
 
   // One that's shed bounces from the very place where it hit.
