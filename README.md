@@ -49,17 +49,18 @@ function, `Body.moved`, which isn't told whose body it has.
   umbrella cuts a drop's fall short. She never falls under a floor that she has stood on.
 - Proved: she can only jump from a step, or within 7 ticks of leaving one, and then just once.
 - Proved: each drop has made one move, from where it was, from a leak or from her umbrella, and none
-  vanishes but at a drain or the umbrella.
+  vanishes but at a drain or the umbrella. The function that moves them does so one for one, and
+  removes just those that reach a drain.
 - Only tested: that the leaks drip, which way a drop runs or bounces, the speed that it keeps,
   and that it drains away in the end, wherever she holds the umbrella.
 
 **Water shows just where it has been.**
 
 - Proved: a drop that rests on a step wets the spot under it, and every wet mark lies wholly on a
-  step. No other mark is made, renewed or wiped. That last claim leaves out the spot beside each
-  wall, where a drop may drain in the tick that it arrives.
-- Proved, of the two functions that make splashes: each is under a drop, by a wall or at the
-  umbrella.
+  step. No other mark is made, renewed or wiped, but at a drain that's one move from a drop, from a
+  leak, or from her umbrella as it loses water.
+- Proved, of the two functions that make splashes: each is under a drop, at a drain that's one move
+  from a drop, or at the umbrella.
 - Only tested: that the marks are drawn in the right place, in every storey of tower 1.
 
 **Each required jump is checked against her real reach when the tower is built.** A pilot tries the

@@ -86,18 +86,30 @@ pub fn Game.landings_in(self, storey: Storey) -> List<Int> {
   indexes
 }
 
-// Each drop has made one solid move, from where it was a tick ago, from a leak, or from her
-// umbrella if that has lost any water.
-spec fn Game.has_no_stray_drop(self, before: Water) -> Bool {
+// A drop begins a tick where it was a tick ago, at a leak, or at her umbrella if that has lost any
+// water.
+spec fn Game.is_fair_start(self, before: Water, drop: Drop) -> Bool {
   has_let_go = @water.umbrella.thrown + @water.umbrella.spilled
     > before.umbrella.thrown + before.umbrella.spilled
+  before.drops.has(drop)
+    or is_leaving_a_leak(@tower.leaks, drop.body)
+    or (has_let_go and is_leaving_umbrella(@climber.body, drop.body))
+}
+
+// Each drop has made one solid move from such a start.
+spec fn Game.has_no_stray_drop(self, before: Water) -> Bool {
   every drop in @water.drops {
     any was: Drop {
-      was.may_move_to(@tower.steps, drop.body)
-        and (before.drops.has(was)
-          or is_leaving_a_leak(@tower.leaks, was.body)
-          or (has_let_go and is_leaving_umbrella(@climber.body, was.body)))
+      was.may_move_to(@tower.steps, drop.body) and @is_fair_start(before, was)
     }
+  }
+}
+
+// Only such drops have wetted anything.
+spec fn Game.has_no_stray_mark(self, before: Water) -> Bool {
+  any moving: List<Drop> {
+    @water.has_wetted(before.wetness, @tower.steps, moving, @now)
+      and every drop in moving { @is_fair_start(before, drop) }
   }
 }
 
@@ -122,7 +134,7 @@ pub fn Game.idle(edit self) {
   claim @has_no_stray_drop(old @water)
   claim @has_lost_no_drop(old @water)
   claim @water.has_missed_no_drop(@climber.body)
-  claim @water.has_wetted(old @water.wetness, @now)
+  claim @has_no_stray_mark(old @water)
 
   @now += 1
   @water.drip(@tower.leaks, @now)
@@ -143,7 +155,7 @@ pub fn Game.advance(edit self, controls: Controls) {
   claim @has_no_stray_drop(old @water)
   claim @has_lost_no_drop(old @water)
   claim @water.has_missed_no_drop(@climber.body)
-  claim @water.has_wetted(old @water.wetness, @now)
+  claim @has_no_stray_mark(old @water)
 
   // A spin throws a drop in each tick, wherever she is, and only she starts one or spills any.
   spec starts_spin = controls.spins and not controls.turns and old @water.umbrella.held > 0

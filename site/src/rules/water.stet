@@ -40,6 +40,10 @@ pub spec fn is_leaving_umbrella(holder: Body, drop: Body) -> Bool {
 // `step` is none for a drop that hit the umbrella.
 pub data Splash { x: Int, y: Int, tick: Int, step: Int?, is_flung: Bool = false }
 
+spec fn Splash.is_under(self, drop: Body) -> Bool {
+  drop.ground is not none and drop.x == @x and drop.y == @y
+}
+
 pub const splash_ticks = 26
 
 pub type Water {
@@ -90,17 +94,36 @@ pub spec fn is_in_drain(drop: Body) -> Bool {
 }
 
 // The spot under each drop that rests on a step is freshly wet. No other mark has been made,
-// renewed or wiped, but for those beside a wall, where the drop may have drained in the same tick.
-pub spec fn Water.has_wetted(self, before: Wetness, now: Int) -> Bool {
+// renewed or wiped, unless one of the drops that moved has drained there.
+pub spec fn Water.has_wetted(
+  self,
+  before: Wetness,
+  steps: [Step],
+  moving: [Drop],
+  now: Int,
+) -> Bool {
   every spot: Spot {
     mark = @wetness.marks.get(spot)
     if @drops.any(drop => rests_on(drop.body, spot)) {
       mark == now
     } else {
       mark == before.marks.get(spot)
-        or (mark == now and (spot.left == 0 or spot.left + tile == tower_width))
+        or (mark == now and any drop: Drop {
+          has_drained(steps, moving, drop.body) and rests_on(drop.body, spot)
+        })
     }
   }
+}
+
+// One of these drops has made a solid move to this drain.
+spec fn has_drained(steps: [Step], moving: [Drop], drain: Body) -> Bool {
+  is_in_drain(drain) and any was in moving { was.may_move_to(steps, drain) }
+}
+
+spec fn Water.has_flowed(self, before: [Drop], steps: [Step], moved: [Drop]) -> Bool {
+  moved.size == before.size
+    and @drops == moved.filter(drop => not is_in_drain(drop.body))
+    and every index, was in before { was.may_move_to(steps, moved[index].body) }
 }
 
 // Moves every drop on by a tick.
@@ -108,15 +131,12 @@ pub fn Water.flow(edit self, steps: [Step], now: Int) {
   proved require @wetness.is_truthful(steps)
   claim @is_truthful(steps)
   claim identical(@umbrella, old @umbrella)
-  claim @has_wetted(old @wetness, now)
+  claim @has_wetted(old @wetness, steps, old @drops, now)
 
   // A splash gives a step away too, so a new one is only where a drop has landed.
   claim every splash in @splashes {
     (old @splashes).has(splash) or any drop: Drop {
-      (@drops.has(drop) or is_in_drain(drop.body))
-        and drop.body.ground is not none
-        and drop.body.x == splash.x
-        and drop.body.y == splash.y
+      (@drops.has(drop) or has_drained(steps, old @drops, drop.body)) and splash.is_under(drop.body)
     }
   }
 
@@ -130,6 +150,9 @@ pub fn Water.flow(edit self, steps: [Step], now: Int) {
       was.may_move_to(steps, drop.body) and (@drops.has(drop) or is_in_drain(drop.body))
     }
   }
+
+  // They move one for one, so none is doubled, and each that reaches a drain is gone.
+  claim any moved: List<Drop> { @has_flowed(old @drops, steps, moved) }
 
   @splashes.retain(splash => now - splash.tick < splash_ticks)
   for edit drop in @drops {
@@ -148,9 +171,32 @@ pub fn Water.flow(edit self, steps: [Step], now: Int) {
     }
   }
 
+  spec moved = @drops
+  prove every drop in moved {
+    any was in old @drops { was.may_move_to(steps, drop.body) }
+  }
+
+  prove every spot: Spot {
+    @wetness.marks.get(spot)
+      == if moved.any(drop => rests_on(drop.body, spot)) {
+        some(now)
+      } else {
+        (old @wetness.marks).get(spot)
+      }
+  }
+
+  prove every splash in @splashes {
+    (old @splashes).has(splash) or any drop in moved { splash.is_under(drop.body) }
+  }
+
   before = @drops.size
   @drops.retain(drop => not drop.is_at_drain())
   @drained += before - @drops.size
+  prove every drop in moved {
+    @drops.has(drop) or has_drained(steps, old @drops, drop.body)
+  }
+
+  prove @has_flowed(old @drops, steps, moved)
 }
 
 // A drop only gets past a bowl that has no room for it.
