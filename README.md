@@ -84,7 +84,7 @@ of the edge. This is checked on every build, and a build that failed would panic
 - Proved: a thrown or spilled drop starts at the umbrella. That means within 26 pixels of her to
   either side, and 33 to 68 over her feet.
 - Only tested: where a spin sends its drops, that it sends the same fan in mid-air, that a spin at
-  the take-off shows the next step (in 40 towers), and that no drop skips the bowl between two
+  the take-off shows the next step (in every tower), and that no drop skips the bowl between two
   ticks, however she jumps. The specks of spray at a splash are decoration, and wet nothing.
 
 **Every landing made on faith is listed.**

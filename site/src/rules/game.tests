@@ -1,5 +1,5 @@
 import ./autopilot { climb_to, next_stride, stand, walk_to }
-import ./builder { TowerNumber }
+import ./builder { TowerNumber, tower_count }
 import ./reach
 import ./steps { Step, floor_at }
 import ./tower { Leak }
@@ -129,8 +129,8 @@ test "towers can be climbed from the ground to the roof, through every storey" {
 }
 
 test "a spin of 18 drops at the take-off shows the next step" {
-  set_time_limit(3m)
-  steps = builder.build(each(1..=40)).steps
+  set_time_limit(5m)
+  steps = builder.build(each(1..=tower_count)).steps
   for from in 0..steps.size - 1 { expect spin_wets(steps, from) }
 }
 
@@ -171,8 +171,8 @@ test "whatever is pressed, she stays in the tower and no water goes missing" (
 }
 
 test "every storey begins with a step that the leaks show, and the higher ones have dry steps" {
-  set_time_limit(3m)
-  var game = Game(builder.build(each(1..=40)))
+  set_time_limit(5m)
+  var game = Game(builder.build(each(1..=tower_count)))
   for _ in 0..400 { game.idle() }
   steps = game.tower.steps
   wet_tops = Set.of(game.water.wetness.marks.keys().map(spot => spot.top))
