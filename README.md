@@ -13,6 +13,13 @@ has only been tried in Chromium.
     stet test           # needs Chromium, and takes a minute or two
     stet release        # writes the site to site/dist
 
+## An open question
+
+**Should faith be judged when she jumps, or when she lands?** The spec doesn't say, and it's judged
+when she lands. So a blind jump gets no star if a drop bounces off her umbrella and wets the step a
+moment before her feet, which happens about once in a climb. Judging it at the take-off would give
+those stars, but also one for a step that she showed by a spin in mid-air.
+
 ## How to play
 
 | Keys | |
