@@ -1,14 +1,14 @@
 // The climb that's on the screen, and how far along it is. The game has the hidden steps, so it's
 // private, and the views and the painters only get what may be shown.
 import router
-import ./input
 import ./framing { Focus }
+import ./input
 import ./paint/camera { Camera, Screen }
+import ./rules/builder { TowerNumber, tower_count }
+import ./rules/game { Game, ticks_in_a_second }
 import ./rules/hints { hint_for }
 import ./rules/sight { Sight }
 import ./rules/storeys { Storey }
-import ./rules/builder { TowerNumber, tower_count }
-import ./rules/game { Game, ticks_in_a_second }
 import ./score { Before, notes_for_tick }
 import ./sound
 

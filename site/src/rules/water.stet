@@ -171,6 +171,7 @@ pub fn Water.flow(edit self, steps: [Step], now: Int) {
     }
   }
 
+  // The proof keeps the drops that are about to drain, since they have wetted and splashed too.
   spec moved = @drops
   prove every drop in moved {
     any was in old @drops { was.may_move_to(steps, drop.body) }
