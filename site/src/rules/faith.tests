@@ -1,10 +1,13 @@
 // Which landings are on faith.
+import random { Rng }
 import ./autopilot { climb_to, next_stride, stand, walk_to }
 import ./builder
-import ./climber { Stride }
+import ./climber { Climber, Stride }
+import ./drop { Drop }
 import ./game { Controls, Game }
-import ./reach { nearest_footing }
+import ./reach { nearest_footing, steer }
 import ./steps { px, tile }
+import ./water { Water }
 import ./wetness { Spot }
 
 fn after_head_start(number: builder.TowerNumber) -> Game {
@@ -121,4 +124,119 @@ test "a step that has dried before she jumps takes faith again" {
   while not is_dry(game, 13) { stand(edit game, 1) }
   jump_to_step_13(edit game, false)
   expect stars(game).has(13)
+}
+
+// Plays a game, and works out from what can be seen of it which landings should have a star.
+type Referee {
+  game: Game,
+  // The spots that showed when she last stood, and those that her own drops have wetted since.
+  seen: Set<Spot> = Set(),
+  her_drops: List<Drop> = [],
+  stars: List<Int> = [],
+}
+
+fn Referee.play(edit self, controls: Controls) {
+  before = copy @game
+  @game.advance(controls)
+  if before.climber.is_standing() {
+    showing = before.water.wetness.marks.filter((_, wetted_at) => before.now - wetted_at < 14 * 60)
+    @seen = Set.of(showing.keys())
+  }
+
+  feet = copy @game.climber.body
+  if feet.ground is some(step) and not before.visited.has(step) {
+    was_seen = @seen.any(spot => {
+      spot.top == feet.y and spot.left - 16 * px <= feet.x < spot.left + tile + 16 * px
+    })
+
+    if not was_seen { @stars.push(step) }
+  }
+
+  @her_drops.append(drops_let_go(before.water, @game.climber, controls))
+  @follow_her_drops()
+  expect stars(@game) == @stars
+}
+
+fn drops_let_go(water: Water, climber: Climber, controls: Controls) -> List<Drop> {
+  var after = copy water
+  if controls.turns { after.turn_umbrella(climber.body) }
+  if controls.spins { after.start_spin() }
+  after.spin(climber)
+  after.drops[water.drops.size..]
+}
+
+// Each is found again by its place. One that isn't there has drained or been caught.
+fn Referee.follow_her_drops(edit self) {
+  for edit drop in @her_drops {
+    drop.advance(@game.tower.steps)
+    at = drop.body
+    if drop.is_running() { @seen.add(Spot { left: at.x - at.x % tile, top: at.y }) }
+  }
+
+  @her_drops = @her_drops.filter_map(hers => {
+    if @game.water.drops.has(hers) { return hers }
+    @game.water.drops.first_where(drop => {
+      (drop.body.x, drop.body.y, drop.bounces) == (hers.body.x, hers.body.y, hers.bounces + 1)
+    })
+  })
+}
+
+// Stands under this step's leak with a bowl, if it has one.
+fn Referee.fill_umbrella(edit self) {
+  step = copy @game.tower.steps[@game.last_step]
+  leak = copy @game.tower.leaks.first_where(leak => {
+    step.spans(leak.x) and 0 < leak.y - step.top <= 220 * px
+  }) else return
+
+  for _ in 0..200 {
+    stride = Stride { heading: steer(@game.climber, leak.x) }
+    @play(Controls { stride, turns: not @game.water.umbrella.is_upturned })
+  }
+}
+
+// Goes for the next step, with a spin and a turn before the jump, during it or not at all.
+fn Referee.try_next_step(edit self, edit rng: Rng) {
+  (from, floats) = (@game.last_step, rng.chance(0.5))
+  (spins_at, turns_at) = (rng.below(150), rng.below(200))
+  for tick in 0..400 {
+    stride = next_stride(@game)
+    @play(Controls {
+      stride: Stride { ..stride, floats: stride.floats or floats },
+      spins: tick == spins_at,
+      turns: tick == turns_at,
+    })
+
+    if @game.last_step != from { return }
+  }
+}
+
+// Runs on, which takes her off the end of a step, and may land her on one that she has skipped.
+fn Referee.wander(edit self, edit rng: Rng) {
+  stride = Stride { heading: if rng.chance(0.5) { 1 } else { -1 }, floats: rng.chance(0.5) }
+  jumps_at = rng.below(40)
+  for tick in 0..60 {
+    @play(Controls { stride: Stride { ..stride, jumps: tick == jumps_at } })
+  }
+
+  while not @game.climber.is_standing() { @play(Controls {}) }
+}
+
+test "however she climbs, the stars are for just the places that she hadn't seen" (
+  number: builder.TowerNumber,
+  seed: u32,
+) {
+  set_time_limit(5m)
+  var rng = random.new(seed), referee = Referee { game: after_head_start(number) }
+  for _ in 0..50 {
+    if rng.chance(0.7) { referee.fill_umbrella() }
+    if rng.chance(0.1) { referee.wander(edit rng) }
+    if referee.game.is_won() { break }
+
+    // A long wait lets the last spin's marks dry at about the time that she jumps.
+    if rng.chance(0.1) {
+      for _ in 0..rng.between(12 * 60, 15 * 60) { referee.play(Controls {}) }
+    }
+
+    referee.try_next_step(edit rng)
+  }
 }
