@@ -13,13 +13,6 @@ has only been tried in Chromium.
     stet test           # needs Chromium, and takes a minute or two
     stet release        # writes the site to site/dist
 
-## An open question
-
-**Should faith be judged when she jumps, or when she lands?** The spec doesn't say, and it's judged
-when she lands. So a blind jump gets no star if a drop bounces off her umbrella and wets the step a
-moment before her feet, which happens about once in a climb. Judging it at the take-off would give
-those stars, but also one for a step that she showed by a spin in mid-air.
-
 ## How to play
 
 | Keys | |
@@ -39,8 +32,12 @@ screen gets buttons. There are 999 towers, and `?tower=12` links to one.
 - A step stays wet for 14 seconds after the last drop has run over it.
 - She and the drops pass through steps from below. Each of the five storeys has a floor from wall to
   wall, so a fall costs one storey at most.
-- A landing is *on faith* if it's her first on that step, and no water shows within 16 pixels
-  of her feet. Landing again where she has stood is memory, and doesn't count.
+- A landing is *on faith* if it's her first on that step, and she hadn't seen the place, which is
+  the spots that are level with her feet and within 16 pixels of them. She has seen it if any showed
+  water when she last stood on a step, even if it has dried since, or if a drop of hers has wetted
+  any since then. Other water that arrives while she's in the air doesn't count against her.
+- A drop is *hers* once she has flung or spilled it. It stays hers as it runs, drips or bounces,
+  until it drains or is caught again.
 
 ## The rules that it keeps
 
@@ -97,9 +94,14 @@ of the edge. This is checked on every build, and a build that failed would panic
 **Every landing made on faith is listed.**
 
 - Proved: a landing is added to the list, with its step and place, just when it's her first on that
-  step and no spot that's level with her feet, and within 16 pixels of them, was wetted in the last
-  14 seconds. The list is otherwise left alone, and each landing is in the list of just one storey.
-- Only tested: which storey that is, and the stars and the paths that are drawn at the top.
+  step, no spot of that place had been wetted in the 14 seconds before she left her last step, and
+  no drop of hers has wetted one since. The list is otherwise left alone, and each landing is in the
+  list of just one storey.
+- Proved: a drop that she flings or spills is hers, one from a leak isn't, and no move or bounce
+  changes that. Each drop of hers that rests on a step counts as wetting it, and no other drop does.
+- Only tested: that a drop of hers counts in the very tick that it drains, which storey a landing is
+  in, the chime, and the stars and the paths that are drawn at the top. In 40 climbs with random
+  spins, spills and falls, the stars are compared with those of a referee that follows her drops.
 
 **The climb is won just when she lands on the roof.** That's proved, and so is that it stays won and
 stops the clock. That the results come then, and not a step earlier, is only tested.

@@ -5,10 +5,13 @@ import ./framing { Focus }
 import ./rules/storeys { Storey }
 import ./session
 
-table verdict(landings_on_faith: Int) -> Str {
+const legend =
+  "Each star is a landing where no water showed as you took off. Choose one to look closer."
+
+table verdict(landings_on_faith: Int) -> Text {
   0     => "The water went ahead of you to every step. Choose a storey for a closer look."
-  1..=8 => "Each star is a landing where no water showed. Choose one for a closer look."
-  else  => "What nerve! Each star is a landing where no water showed. Choose one to look closer."
+  1..=8 => legend
+  else  => "What nerve! {legend}"
 }
 
 pub view Results() {

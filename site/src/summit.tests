@@ -25,9 +25,8 @@ fn expect_whole_staircase(tab: BrowserTab, game: Game) {
 }
 
 fn expect_a_star_for_each_landing(tab: BrowserTab, game: Game) {
-  // No leak reaches these steps in tower 1. Nor step 37, but her umbrella happens to shed a drop
-  // on that.
-  dry_steps = [10, 12, 13, 15, 24, 27, 28, 29, 30, 32, 33, 34, 38, 39, 41, 42, 43, 44]
+  // She leaps for these in the dark. Her umbrella sheds a drop on 20 and 37 before she gets there.
+  dry_steps = [10, 12, 13, 15, 20, 24, 27, 28, 29, 30, 32, 33, 34, 37, 38, 39, 41, 42, 43, 44]
   expect game.landings_on_faith.map(landing => landing.step) == dry_steps
   for landing in game.landings_on_faith {
     expect is_gold(color_by_day(tab, landing.place, lift: 15.0))
@@ -39,10 +38,11 @@ fn expect_a_star_for_each_landing(tab: BrowserTab, game: Game) {
 fn expect_results(tab: BrowserTab, game: Game) {
   expect game.climb_ticks / 60 == 64
   expect tab.texts(css(".results dt")) == ["On faith", "Time", "Caught", "Flung"]
-  expect tab.texts(css(".results dd")) == ["18", "1:04", "36", "18"]
+  expect tab.texts(css(".results dd")) == ["20", "1:04", "36", "18"]
+  expect tab.has_text(css(".verdict"), "a landing where no water showed as you took off.")
   expect tab.texts(css(".name"))[0] == "The Belfry"
   stars = [1, 2, 3, 4, 5].map(row => tab.texts(css("li:nth-child({row}) .star")).join(" "))
-  expect stars == ["13 14 15 16 17 18", "6 7 8 9 10 11 12", "5", "1 2 3 4", ""]
+  expect stars == ["14 15 16 17 18 19 20", "7 8 9 10 11 12 13", "5 6", "1 2 3 4", ""]
 }
 
 // A closer look puts the landing in the middle of the free space, with its star just over it.
@@ -59,7 +59,7 @@ fn expect_closer_look(tab: BrowserTab, game: Game) {
 }
 
 fn expect_fresh_start(tab: BrowserTab) {
-  tab.click("Landing 18")
+  tab.click("Landing 20")
   tab.click("Next tower")
   wait(200ms)
   expect tab.address() == "/?tower=2" and not tab.is_visible("Next tower")

@@ -9,8 +9,15 @@ const trickle_speed = 150
 const drip_speed = 30
 
 // `goes_right` is the way that it takes along a level step. It `is_flung` from a spin until it
-// lands. `bounces` counts the times that the umbrella has shed it.
-pub data Drop { body: Body, goes_right: Bool, is_flung: Bool = false, bounces: Int = 0 }
+// lands. One that she flung or spilled `is_hers` until it drains or is caught again. `bounces`
+// counts the times that the umbrella has shed it.
+pub data Drop {
+  body: Body,
+  goes_right: Bool,
+  is_flung: Bool = false,
+  is_hers: Bool = false,
+  bounces: Int = 0,
+}
 
 pub fn Drop.is_running(self) -> Bool { @body.ground is not none }
 
@@ -35,9 +42,14 @@ pub spec fn Drop.may_move_to(self, steps: [Step], to: Body) -> Bool {
     }
 }
 
+// It has made such a move, and is hers just if it was before.
+pub spec fn Drop.may_become(self, steps: [Step], later: Drop) -> Bool {
+  @may_move_to(steps, later.body) and later.is_hers == @is_hers
+}
+
 pub fn Drop.advance(edit self, steps: [Step]) {
   claim is_solid_move(steps, old @body, @body)
-  claim (old self).may_move_to(steps, @body)
+  claim (old self).may_become(steps, self)
 
   if @body.ground is some(index) {
     @is_flung = false

@@ -136,15 +136,17 @@ type Referee {
 }
 
 fn Referee.play(edit self, controls: Controls) {
-  before = copy @game
-  @game.advance(controls)
-  if before.climber.is_standing() {
-    showing = before.water.wetness.marks.filter((_, wetted_at) => before.now - wetted_at < 14 * 60)
+  // A tick begins with her move, and the water's comes after it.
+  var climber = copy @game.climber
+  floats = controls.stride.floats and not @game.water.umbrella.is_upturned
+  climber.advance(@game.tower.steps, Stride { ..controls.stride, floats })
+  feet = climber.body
+  if @game.climber.is_standing() and feet.ground != @game.climber.body.ground {
+    showing = @game.water.wetness.marks.filter((_, wetted_at) => @game.now - wetted_at < 14 * 60)
     @seen = Set.of(showing.keys())
   }
 
-  feet = copy @game.climber.body
-  if feet.ground is some(step) and not before.visited.has(step) {
+  if feet.ground is some(step) and not @game.visited.has(step) {
     was_seen = @seen.any(spot => {
       spot.top == feet.y and spot.left - 16 * px <= feet.x < spot.left + tile + 16 * px
     })
@@ -152,12 +154,14 @@ fn Referee.play(edit self, controls: Controls) {
     if not was_seen { @stars.push(step) }
   }
 
-  @her_drops.append(drops_let_go(before.water, @game.climber, controls))
+  @her_drops.append(drops_let_go(@game.water, climber, controls))
+  @game.advance(controls)
   @follow_her_drops()
   expect stars(@game) == @stars
 }
 
 fn drops_let_go(water: Water, climber: Climber, controls: Controls) -> List<Drop> {
+  if not (controls.turns or controls.spins or water.umbrella.is_spinning()) { return [] }
   var after = copy water
   if controls.turns { after.turn_umbrella(climber.body) }
   if controls.spins { after.start_spin() }
@@ -221,20 +225,18 @@ fn Referee.wander(edit self, edit rng: Rng) {
   while not @game.climber.is_standing() { @play(Controls {}) }
 }
 
-test "however she climbs, the stars are for just the places that she hadn't seen" (
-  number: builder.TowerNumber,
-  seed: u32,
-) {
+test "however she climbs, the stars are for just the places that she hadn't seen" {
   set_time_limit(5m)
-  var rng = random.new(seed), referee = Referee { game: after_head_start(number) }
+  number = each(1..=40) * 24
+  var rng = random.new(number), referee = Referee { game: after_head_start(number) }
   for _ in 0..50 {
     if rng.chance(0.7) { referee.fill_umbrella() }
     if rng.chance(0.1) { referee.wander(edit rng) }
     if referee.game.is_won() { break }
 
-    // A long wait lets the last spin's marks dry at about the time that she jumps.
-    if rng.chance(0.1) {
-      for _ in 0..rng.between(12 * 60, 15 * 60) { referee.play(Controls {}) }
+    // A long wait lets a spin's marks dry at about the time that she jumps.
+    if rng.chance(0.15) and referee.game.water.umbrella.held > 0 {
+      for tick in 0..rng.between(14 * 60, 15 * 60) { referee.play(Controls { spins: tick == 0 }) }
     }
 
     referee.try_next_step(edit rng)

@@ -1,11 +1,12 @@
 // One climb of one tower, a tick at a time.
-import ./body { is_solid_move, is_supported, resting }
+import ./body { Body, is_solid_move, is_supported, resting }
 import ./climber { Climber, Stride }
 import ./drop { Drop }
 import ./steps { px, tower_width }
 import ./storeys { Storey }
 import ./tower { Tower }
 import ./water { Water, is_at_umbrella, is_in_drain, is_leaving_a_leak, is_leaving_umbrella }
+import ./wetness { Wetness }
 
 pub const ticks_in_a_second = 60
 
@@ -14,8 +15,11 @@ pub data Controls { stride: Stride = Stride {}, turns: Bool = false, spins: Bool
 
 pub data Point { x: Int, y: Int }
 
-// A first landing on a step, with no water showing at her feet. `path` is the jump that led there.
+// A first landing on a step, at a place that she hadn't seen. `path` is the jump that led there.
 pub data Landing { step: Int, place: Point, tick: Int, path: List<Point> }
+
+// The wet marks as they were in the last tick before she jumped or walked off a step.
+data TakeOff { wetness: Wetness, tick: Int }
 
 pub type Game {
   pub readonly tower: Tower,
@@ -29,6 +33,7 @@ pub type Game {
   pub readonly last_step: Int = 0,
   pub readonly empty_spin_at: Int? = none,
   path: List<Point> = [],
+  take_off: TakeOff = TakeOff { wetness: Wetness(), tick: 0 },
 }
   // She and the water rest on the same steps, so it never marks a place where she couldn't stand.
   claim is_supported(@tower.steps, @climber.body)
@@ -44,6 +49,7 @@ pub fn Game.new(take tower: Tower) -> Game {
   claim result.climber.body.ground == 0 and not result.is_won()
   claim every step: Int { result.visited.has(step) == (step == 0) }
   claim result.landings_on_faith.is_empty() and result.water.wetness.marks.is_empty()
+  claim result.water.her_wetness.marks.is_empty()
   claim result.water.drops.is_empty() and result.water.umbrella.caught == 0
 
   // She starts on the ground, a little way short of the first step.
@@ -87,20 +93,20 @@ pub fn Game.landings_in(self, storey: Storey) -> List<Int> {
 }
 
 // A drop begins a tick where it was a tick ago, at a leak, or at her umbrella if that has lost any
-// water.
+// water. One from the umbrella is hers, and one from a leak isn't.
 spec fn Game.is_fair_start(self, before: Water, drop: Drop) -> Bool {
   has_let_go = @water.umbrella.thrown + @water.umbrella.spilled
     > before.umbrella.thrown + before.umbrella.spilled
   before.drops.has(drop)
-    or is_leaving_a_leak(@tower.leaks, drop.body)
-    or (has_let_go and is_leaving_umbrella(@climber.body, drop.body))
+    or (is_leaving_a_leak(@tower.leaks, drop.body) and not drop.is_hers)
+    or (has_let_go and is_leaving_umbrella(@climber.body, drop.body) and drop.is_hers)
 }
 
 // Each drop has made one solid move from such a start.
 spec fn Game.has_no_stray_drop(self, before: Water) -> Bool {
   every drop in @water.drops {
     any was: Drop {
-      was.may_move_to(@tower.steps, drop.body) and @is_fair_start(before, was)
+      was.may_become(@tower.steps, drop) and @is_fair_start(before, was)
     }
   }
 }
@@ -109,6 +115,7 @@ spec fn Game.has_no_stray_drop(self, before: Water) -> Bool {
 spec fn Game.has_no_stray_mark(self, before: Water) -> Bool {
   any moving: List<Drop> {
     @water.has_wetted(before.wetness, @tower.steps, moving, @now)
+      and @water.has_wetted_for_her(before.her_wetness, @tower.steps, moving, @now)
       and every drop in moving { @is_fair_start(before, drop) }
   }
 }
@@ -118,7 +125,7 @@ spec fn Game.has_no_stray_mark(self, before: Water) -> Bool {
 spec fn Game.has_lost_no_drop(self, before: Water) -> Bool {
   every was in before.drops {
     any drop: Drop {
-      was.may_move_to(@tower.steps, drop.body)
+      was.may_become(@tower.steps, drop)
         and (@water.drops.has(drop)
           or is_in_drain(drop.body)
           or is_at_umbrella(@climber.body, drop.body))
@@ -172,10 +179,18 @@ pub fn Game.advance(edit self, controls: Controls) {
   claim @is_won() == (old @is_won() or @climber.body.ground == @tower.steps.size - 1)
   claim @climb_ticks == old @climb_ticks + (if old @is_won() { 0 } else { 1 })
 
+  // Whenever she leaves a step, by a jump or not, the marks that she could see are kept.
+  claim if old @climber.is_standing() and @climber.body.ground != old @climber.body.ground {
+    identical(@take_off.wetness, old @water.wetness) and @take_off.tick == old @now
+  } else {
+    identical(@take_off, old @take_off)
+  }
+
   // A landing is listed if it was on faith, and otherwise the list is left as it was.
   claim if @climber.body.ground is some(step)
       and not (old @visited).has(step)
-      and not (old @water.wetness).is_wet_near(@climber.body, old @now) {
+      and not @take_off.wetness.has_mark_near(@climber.body, @take_off.tick - 14 * 60)
+      and not (old @water.her_wetness).has_mark_near(@climber.body, @take_off.tick) {
     @landings_on_faith.size == old @landings_on_faith.size + 1
       and @landings_on_faith[..@landings_on_faith.size - 1] == old @landings_on_faith
       and @landings_on_faith.last()?.step == step
@@ -186,7 +201,12 @@ pub fn Game.advance(edit self, controls: Controls) {
 
   if not @is_won() { @climb_ticks += 1 }
   floats = controls.stride.floats and not @water.umbrella.is_upturned
+  stood_on = @climber.body.ground
   @climber.advance(@tower.steps, Stride { ..controls.stride, floats })
+  if stood_on is not none and @climber.body.ground != stood_on {
+    @take_off = TakeOff { wetness: @water.wetness, tick: @now }
+  }
+
   @follow_her()
 
   if controls.turns { @water.turn_umbrella(@climber.body) }
@@ -201,11 +221,18 @@ fn Game.follow_her(edit self) {
   place = Point { x: @climber.body.x, y: @climber.body.y }
   @path.push(place)
   step = @climber.body.ground else return
-  if not @visited.has(step) and not @water.wetness.shows_near(@climber.body, @now) {
+  if not @visited.has(step) and not @has_seen(@climber.body) {
     @landings_on_faith.push(Landing { step, place, tick: @now, path: @path })
   }
 
   @visited.add(step)
   @last_step = step
   @path = [place]
+}
+
+// Whether water showed this place as she took off, or her own drops have shown it since. Any other
+// water that came while she was in the air doesn't count against her.
+fn Game.has_seen(self, feet: Body) -> Bool {
+  @take_off.wetness.shows_near(feet, @take_off.tick)
+    or @water.her_wetness.was_wetted_near(feet, @take_off.tick)
 }

@@ -50,6 +50,8 @@ pub type Water {
   pub readonly drops: List<Drop>,
   pub readonly umbrella: Umbrella,
   pub readonly wetness: Wetness,
+  // The marks that there would be if only her own drops made any. These aren't drawn.
+  pub readonly her_wetness: Wetness,
   pub readonly splashes: List<Splash>,
   pub readonly leaked: Int,
   pub readonly drained: Int,
@@ -58,12 +60,22 @@ pub type Water {
   claim @leaked == @drops.size + @umbrella.held + @drained
 
 pub fn Water.new() -> Water {
-  Water { drops: [], umbrella: Umbrella(), wetness: Wetness(), splashes: [], leaked: 0, drained: 0 }
+  Water {
+    drops: [],
+    umbrella: Umbrella(),
+    wetness: Wetness(),
+    her_wetness: Wetness(),
+    splashes: [],
+    leaked: 0,
+    drained: 0,
+  }
 }
 
 // No drop rests on thin air, and no wet mark is anywhere but on a step.
 pub spec fn Water.is_truthful(self, steps: [Step]) -> Bool {
-  @wetness.is_truthful(steps) and every drop in @drops { is_supported(steps, drop.body) }
+  @wetness.is_truthful(steps)
+    and @her_wetness.is_truthful(steps)
+    and every drop in @drops { is_supported(steps, drop.body) }
 }
 
 // At rest in the air at a leak, or at the wall if the leak is beyond it.
@@ -75,7 +87,9 @@ pub spec fn is_leaving_a_leak(leaks: [Leak], drop: Body) -> Bool {
 
 pub fn Water.drip(edit self, leaks: [Leak], now: Int) {
   claim (old @drops).is_prefix_of(@drops)
-  claim every drop in @drops[old @drops.size..] { is_leaving_a_leak(leaks, drop.body) }
+  claim every drop in @drops[old @drops.size..] {
+    is_leaving_a_leak(leaks, drop.body) and not drop.is_hers
+  }
 
   for index, leak in leaks {
     if (now + index) % leak.period != 0 { continue }
@@ -109,45 +123,67 @@ pub spec fn Water.has_wetted(
     } else {
       mark == before.marks.get(spot)
         or (mark == now and any drop: Drop {
-          has_drained(steps, moving, drop.body) and rests_on(drop.body, spot)
+          has_drained(steps, moving, drop) and rests_on(drop.body, spot)
         })
     }
   }
 }
 
-// One of these drops has made a solid move to this drain.
-spec fn has_drained(steps: [Step], moving: [Drop], drain: Body) -> Bool {
-  is_in_drain(drain) and any was in moving { was.may_move_to(steps, drain) }
+// The same holds of her own marks, with her own drops alone.
+pub spec fn Water.has_wetted_for_her(
+  self,
+  before: Wetness,
+  steps: [Step],
+  moving: [Drop],
+  now: Int,
+) -> Bool {
+  every spot: Spot {
+    mark = @her_wetness.marks.get(spot)
+    if @drops.any(drop => drop.is_hers and rests_on(drop.body, spot)) {
+      mark == now
+    } else {
+      mark == before.marks.get(spot)
+        or (mark == now and any drop: Drop {
+          drop.is_hers and has_drained(steps, moving, drop) and rests_on(drop.body, spot)
+        })
+    }
+  }
+}
+
+// One of these drops has made a solid move to a drain, and become this one.
+spec fn has_drained(steps: [Step], moving: [Drop], drained: Drop) -> Bool {
+  is_in_drain(drained.body) and any was in moving { was.may_become(steps, drained) }
 }
 
 spec fn Water.has_flowed(self, before: [Drop], steps: [Step], moved: [Drop]) -> Bool {
   moved.size == before.size
     and @drops == moved.filter(drop => not is_in_drain(drop.body))
-    and every index, was in before { was.may_move_to(steps, moved[index].body) }
+    and every index, was in before { was.may_become(steps, moved[index]) }
 }
 
 // Moves every drop on by a tick.
 pub fn Water.flow(edit self, steps: [Step], now: Int) {
-  proved require @wetness.is_truthful(steps)
+  proved require @wetness.is_truthful(steps) and @her_wetness.is_truthful(steps)
   claim @is_truthful(steps)
   claim identical(@umbrella, old @umbrella)
   claim @has_wetted(old @wetness, steps, old @drops, now)
+  claim @has_wetted_for_her(old @her_wetness, steps, old @drops, now)
 
   // A splash gives a step away too, so a new one is only where a drop has landed.
   claim every splash in @splashes {
     (old @splashes).has(splash) or any drop: Drop {
-      (@drops.has(drop) or has_drained(steps, old @drops, drop.body)) and splash.is_under(drop.body)
+      (@drops.has(drop) or has_drained(steps, old @drops, drop)) and splash.is_under(drop.body)
     }
   }
 
   // Each drop has made a solid move, and none has gone but by a drain.
   claim every drop in @drops {
-    any was in old @drops { was.may_move_to(steps, drop.body) }
+    any was in old @drops { was.may_become(steps, drop) }
   }
 
   claim every was in old @drops {
     any drop: Drop {
-      was.may_move_to(steps, drop.body) and (@drops.has(drop) or is_in_drain(drop.body))
+      was.may_become(steps, drop) and (@drops.has(drop) or is_in_drain(drop.body))
     }
   }
 
@@ -159,6 +195,7 @@ pub fn Water.flow(edit self, steps: [Step], now: Int) {
     was_running = drop.is_running()
     drop.advance(steps)
     @wetness.soak(steps, drop.body, now)
+    if drop.is_hers { @her_wetness.soak(steps, drop.body, now) }
     if drop.is_running() and not was_running {
       at = drop.body
       @splashes.push(Splash {
@@ -174,7 +211,7 @@ pub fn Water.flow(edit self, steps: [Step], now: Int) {
   // The proof keeps the drops that are about to drain, since they have wetted and splashed too.
   spec moved = @drops
   prove every drop in moved {
-    any was in old @drops { was.may_move_to(steps, drop.body) }
+    any was in old @drops { was.may_become(steps, drop) }
   }
 
   prove every spot: Spot {
@@ -186,6 +223,15 @@ pub fn Water.flow(edit self, steps: [Step], now: Int) {
       }
   }
 
+  prove every spot: Spot {
+    @her_wetness.marks.get(spot)
+      == if moved.any(drop => drop.is_hers and rests_on(drop.body, spot)) {
+        some(now)
+      } else {
+        (old @her_wetness.marks).get(spot)
+      }
+  }
+
   prove every splash in @splashes {
     (old @splashes).has(splash) or any drop in moved { splash.is_under(drop.body) }
   }
@@ -193,9 +239,7 @@ pub fn Water.flow(edit self, steps: [Step], now: Int) {
   before = @drops.size
   @drops.retain(drop => not drop.is_at_drain())
   @drained += before - @drops.size
-  prove every drop in moved {
-    @drops.has(drop) or has_drained(steps, old @drops, drop.body)
-  }
+  prove every drop in moved { @drops.has(drop) or has_drained(steps, old @drops, drop) }
 
   prove @has_flowed(old @drops, steps, moved)
 }
@@ -207,7 +251,7 @@ pub spec fn Water.has_missed_no_drop(self, holder: Body) -> Bool {
 
 // The umbrella catches what falls into it, if it can, and sheds the rest.
 pub fn Water.meet_umbrella(edit self, holder: Body, now: Int) {
-  claim identical(@wetness, old @wetness)
+  claim identical(@wetness, old @wetness) and identical(@her_wetness, old @her_wetness)
   claim @umbrella.thrown == old @umbrella.thrown and @umbrella.spilled == old @umbrella.spilled
   claim every splash in @splashes {
     (old @splashes).has(splash)
@@ -223,10 +267,13 @@ pub fn Water.meet_umbrella(edit self, holder: Body, now: Int) {
   claim @has_missed_no_drop(holder)
   claim every drop in old @drops { @drops.has(drop) or falls_into_umbrella(drop, holder) }
 
-  // One that's shed bounces from the very place where it hit.
+  // One that's shed bounces from the very place where it hit, and is hers just if it was before.
   claim every drop in @drops {
     any was in old @drops {
-      drop == was or (falls_into_umbrella(was, holder) and drop.body.is_at(was.body))
+      drop == was
+        or (falls_into_umbrella(was, holder)
+          and drop.body.is_at(was.body)
+          and drop.is_hers == was.is_hers)
     }
   }
 
@@ -284,7 +331,7 @@ fn shed(drop: Drop, holder: Body, now: Int) -> Drop {
   goes_right = if offset.abs() < 8 * px { drop.goes_right } else { offset > 0 }
   speed = 150 + scatter(now) % 50
   body = Body(drop.body.x, drop.body.y, dx: if goes_right { speed } else { -speed }, dy: 340)
-  Drop { body, goes_right, bounces: drop.bounces + 1 }
+  Drop { body, goes_right, is_hers: drop.is_hers, bounces: drop.bounces + 1 }
 }
 
 // Whatever the umbrella held falls straight down past her.
@@ -298,13 +345,15 @@ pub fn Water.turn_umbrella(edit self, holder: Body) {
   claim @umbrella.thrown == old @umbrella.thrown and @umbrella.caught == old @umbrella.caught
   claim @drops.size - old @drops.size == old @umbrella.held - @umbrella.held
   claim (old @drops).is_prefix_of(@drops)
-  claim every drop in @drops[old @drops.size..] { is_leaving_umbrella(holder, drop.body) }
+  claim every drop in @drops[old @drops.size..] {
+    is_leaving_umbrella(holder, drop.body) and drop.is_hers
+  }
 
   spill = @umbrella.turn_over()
   for count in 0..spill {
     x = holder.x - rim_radius + scatter(count + 50) % (2 * rim_radius)
     body = Body(x, holder.y + rim_height - rim_depth, dy: -20 * count)
-    @drops.push(Drop { body, goes_right: count % 2 == 0 })
+    @drops.push(Drop { body, goes_right: count % 2 == 0, is_hers: true })
   }
 }
 
@@ -319,6 +368,7 @@ pub fn Water.spin(edit self, climber: Climber) {
   claim (old @drops).is_prefix_of(@drops)
   claim every drop in @drops[old @drops.size..] {
     is_leaving_umbrella(climber.body, drop.body)
+      and drop.is_hers
       and drop.body.x == climber.body.x
       and drop.body.y == climber.body.y + rim_height
   }
@@ -337,5 +387,5 @@ fn thrown_drop(climber: Climber, place: Int) -> Drop {
   body = Body(climber.body.x, climber.body.y + rim_height, dx, dy: 580 - range / 5)
 
   // Neighbors run opposite ways, so that between them they find both ends of a step.
-  Drop { body, goes_right: rank % 2 == 0, is_flung: true }
+  Drop { body, goes_right: rank % 2 == 0, is_flung: true, is_hers: true }
 }

@@ -146,3 +146,22 @@ test "wherever she holds the umbrella, the water drains away once the leaks stop
 
   expect water.drops.size == 0 and water.drained > 0
 }
+
+test "a drop that she spills is hers when it bounces, and wets the floor for her up to the drain" {
+  var water = after_drips(1, true)
+  expect water.her_wetness.marks.is_empty()
+  water.turn_umbrella(Body(400 * px, 200 * px))
+  for now in 0..60 {
+    water.flow(ground, now)
+    water.meet_umbrella(under_leak.body, now)
+  }
+
+  expect water.drops.map(drop => (drop.bounces, drop.is_hers)) == [(2, true)]
+  for now in 60..500 { water.flow(ground, now) }
+  expect water.drained == 1 and water.her_wetness.marks == water.wetness.marks
+}
+
+test "a leak's drop that bounces off the umbrella isn't hers" {
+  water = after_drips(4, false)
+  expect water.wetness.marks.size > 0 and water.her_wetness.marks.is_empty()
+}

@@ -50,24 +50,31 @@ fn spot_under(body: Body) -> Spot { Spot { left: body.x - body.x % tile, top: bo
 
 pub fn is_still_wet(wetted_at: Int, now: Int) -> Bool { now - wetted_at < drying_ticks }
 
-// Some spot that's level with her feet, and within 16 pixels of them, was wetted in the last 14
-// seconds. The numbers are the README's, so that a slip in the constants above is caught.
-pub spec fn Wetness.is_wet_near(self, feet: Body, now: Int) -> Bool {
+// Some spot that's level with her feet, and within 16 pixels of them, was wetted after the tick
+// `since`. The number is the README's, so that a slip in the constant above is caught.
+pub spec fn Wetness.has_mark_near(self, feet: Body, since: Int) -> Bool {
   any spot, wetted_at in @marks {
     spot.top == feet.y
       and spot.left - 16 * px <= feet.x < spot.left + tile + 16 * px
-      and now - wetted_at < 14 * 60
+      and wetted_at > since
   }
 }
 
 // Whether any water shows on the step, within a stride of where this body rests.
 pub fn Wetness.shows_near(self, body: Body, now: Int) -> Bool {
-  claim result == @is_wet_near(body, now)
+  claim result == @has_mark_near(body, now - 14 * 60)
+
+  @was_wetted_near(body, now - drying_ticks)
+}
+
+// Whether water has touched the step after the tick `since`, within a stride of this body.
+pub fn Wetness.was_wetted_near(self, body: Body, since: Int) -> Bool {
+  claim result == @has_mark_near(body, since)
 
   under = spot_under(body)
   for offset in -tiles_in_a_stride..=tiles_in_a_stride {
     wetted_at = @marks.get(Spot { ..under, left: under.left + offset * tile }) else continue
-    if is_still_wet(wetted_at, now) { return true }
+    if wetted_at > since { return true }
   }
 
   false
