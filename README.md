@@ -116,8 +116,10 @@ There's also a second of sparks at a landing on faith, and the figures and hints
 - Only tested: what they draw from the water, the leaks and the camera that they are given. One test
   stops eight times on the way up tower 1, and reads the pixels of every step but the ground, the
   walls and the air. Wet spots have to shine, and places away from her and the water have to be the
-  plain dark. Others watch a step through a spin until it dries, and find every step and star at the
-  top.
+  plain dark, even under her feet. It also reads the steps in every frame of seven jumps, at least
+  one from each storey. Another does that over dry steps while she jumps with and without water,
+  floats, spins on a step and in mid-air, walks off an edge and falls at full speed. Others watch a
+  step through a spin until it dries, and find every step and star at the top.
 - Not checked: what else `session.stet` hands out. The views get the figures, the hint and the
   camera's target. `framing` and `score` get the whole game, to aim the camera and choose the notes.
 

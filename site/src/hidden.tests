@@ -1,38 +1,73 @@
 // Reads the canvas all the way up a tower, and compares it with where the rules have the water.
-import test_tabs { BrowserTab, css, role }
-import ./playing { Player, begin, brightness }
+import test_tabs { BrowserTab, TestColor, css, role }
+import ./playing { Player, begin, brightness, is_coat }
 import ./rules/game { Game, Point }
 import ./rules/steps { Step, px, tile }
 import ./rules/wetness { Spot }
 
 with test_tabs
 
-// The canvas while she stands still, and the game that it should show.
-type Picture { tab: BrowserTab, game: read Game }
+// One frame of the canvas, and the game that it should show. `top` is the height of its top edge.
+type Picture { tab: BrowserTab, game: read Game, top: Int }
 
-// The camera has come to rest 70 pixels over her feet, and shows 280 each way.
-fn Picture.top(self) -> Int { max(@game.climber.body.y + 70 * px, 170 * px) + 280 * px }
+fn Picture.of(player: Player) -> Picture {
+  top = (player.eye_level + 280.0) * F64(px)
+  Picture {
+    tab: player.tab,
+    game: player.game,
+    top: top.round().to_int() else panic("it's finite"),
+  }
+}
+
+// She's drawn a tick behind the rules.
+fn Picture.feet(self) -> Point {
+  body = @game.climber.body
+  Point { x: body.x - body.dx, y: body.y - body.dy }
+}
 
 // This leaves out the pool, which is water.
-fn Picture.has_height(self, y: Int) -> Bool { max(@top() - 540 * px, 0) < y < @top() - 10 * px }
+fn Picture.has_height(self, y: Int) -> Bool { max(@top - 540 * px, 0) < y < @top - 10 * px }
 
-fn Picture.brightness_at(self, x: Int, y: Int) -> Int {
-  brightness(@tab.color_at(role(:img), 60.0 + F64(x) / 100.0, F64(@top() - y) / 100.0))
+fn Picture.color_at(self, x: Int, y: Int) -> TestColor {
+  @tab.color_at(role(:img), 60.0 + F64(x) / 100.0, F64(@top - y) / 100.0)
+}
+
+// How much her glow brightens the dark here. Allowing for it lets a test look right under her feet.
+fn Picture.glow_at(self, x: Int, y: Int, dark: Int) -> F64 {
+  out = F64(x - @feet().x).hypot(F64(y - @feet().y - 26 * px)) / F64(78 * px)
+  share = if out < 0.4 { 1.0 - 0.65 * out / 0.4 } else { max(0.35 * (1.0 - out) / 0.6, 0.0) }
+  0.13 * share * F64(255 + 190 + 90 - dark)
 }
 
 // How much brighter a place is than the dark at that height, far outside the wall. A speck of mist
 // is under 3 pixels wide, so it can't be on both of two pixels that are 4 apart.
-fn Picture.light_at(self, place: Point) -> Int {
-  here = min(@brightness_at(place.x - 2 * px, place.y), @brightness_at(place.x + 2 * px, place.y))
-  here - min(@brightness_at(-59 * px, place.y), @brightness_at(-55 * px, place.y))
+fn Picture.light_at(self, place: Point) -> F64 {
+  dark = min(brightness(@color_at(-59 * px, place.y)), brightness(@color_at(-55 * px, place.y)))
+  min(@light_over(dark, place.x - 2 * px, place.y), @light_over(dark, place.x + 2 * px, place.y))
+}
+
+fn Picture.light_over(self, dark: Int, x: Int, y: Int) -> F64 {
+  F64(brightness(@color_at(x, y)) - dark) - @glow_at(x, y, dark)
+}
+
+// The canvas dithers and rounds the glow, which can put each color out by two more shades.
+fn Picture.is_dark_at(self, place: Point) -> Bool {
+  is_in_glow = is_near(place, @feet().x, @feet().y + 26 * px, 82)
+  @light_at(place).abs() <= (if is_in_glow { 9.0 } else { 3.0 })
 }
 
 fn is_near(place: Point, x: Int, y: Int, pixels: Int) -> Bool {
   (place.x - x).abs() < pixels * px and (place.y - y).abs() < pixels * px
 }
 
-fn is_near_her(game: Game, place: Point) -> Bool {
-  is_near(place, game.climber.body.x, game.climber.body.y + 26 * px, 82)
+// Her boots, the rest of her with the umbrella and its water, or the sparks of a landing on faith.
+fn Picture.is_near_her(self, place: Point) -> Bool {
+  is_near(place, @feet().x, @feet().y + 14 * px, 16)
+    or is_near(place, @feet().x, @feet().y + 52 * px, 48)
+    or @game.landings_on_faith.any(landing => {
+      @game.now - landing.tick <= 61
+        and is_near(place, landing.place.x, landing.place.y + 20 * px, 122)
+    })
 }
 
 // Each distance is as far as that thing is drawn, with its glow, its tail or its spray.
@@ -51,10 +86,10 @@ fn is_near_water(game: Game, place: Point) -> Bool {
 // Returns how many of the places had nothing near them, and so had to be dark.
 fn Picture.expect_dark(self, places: [Point]) -> Int {
   empty = places.filter(place => {
-    @has_height(place.y) and not is_near_her(@game, place) and not is_near_water(@game, place)
+    @has_height(place.y) and not @is_near_her(place) and not is_near_water(@game, place)
   })
 
-  expect empty.filter(place => @light_at(place).abs() > 3) == []
+  expect empty.filter(place => not @is_dark_at(place)) == []
   empty.size
 }
 
@@ -63,12 +98,12 @@ fn Picture.expect_wet_spots_to_shine(self, step: Step) -> Int {
   wet = along_top(step).filter(place => {
     wetted_at = @game.water.wetness.marks.get(Spot { left: place.x - tile / 2, top: step.top })
     @has_height(place.y)
-      and not is_near_her(@game, place)
+      and not @is_near_her(place)
       and wetted_at is some(tick)
       and 0 < @game.now - tick < 14 * 60
   })
 
-  expect wet.filter(place => @light_at(place) < 100) == []
+  expect wet.filter(place => @light_at(place) < 100.0) == []
   wet.size
 }
 
@@ -83,8 +118,40 @@ fn along_top(step: Step) -> List<Point> {
 // Places all over the screen, from inside one wall to inside the other.
 fn Picture.grid(self) -> List<Point> {
   List.filled_by(10 * 6, index => {
-    Point { x: (index % 10 * 104 - 28) * px, y: @top() - (index / 10 * 90 + 40) * px }
+    Point { x: (index % 10 * 104 - 28) * px, y: @top - (index / 10 * 90 + 40) * px }
   })
+}
+
+// Plays a frame, and expects all that's dry to be dark in it. Returns the steps that it looked at.
+fn watch_frame(edit player: Player, keys: [Text]) -> Set<Int> {
+  player.show_frame(keys)
+  picture = Picture.of(player)
+
+  // Her coat shows that the test has the camera where the page does.
+  expect is_coat(picture.color_at(picture.feet().x, picture.feet().y + 13 * px))
+  var seen = Set<Int>()
+  for index, step in player.game.tower.steps {
+    stone = Point { x: step.middle(), y: step.top - 8 * px }
+    under_her = Point { x: picture.feet().x, y: step.top - 2 * px }
+    if picture.expect_dark(along_top(step) + [stone, under_her]) > 2 { seen.add(index) }
+  }
+
+  seen
+}
+
+// Watches her jump to the next step. Returns the steps that were looked at all the way over.
+fn watch_leap(edit player: Player) -> Set<Int> {
+  from = player.game.last_step
+  while player.game.climber.is_standing() { player.show_frame(player.keys_for_next_step()) }
+  var seen = watch_frame(edit player, player.keys_for_next_step())
+  loop {
+    in_frame = watch_frame(edit player, player.keys_for_next_step())
+    if player.game.climber.is_standing() { break }
+    seen.retain_all(in_frame)
+  }
+
+  expect player.game.last_step == from + 1
+  seen
 }
 
 test "in every storey the wet spots shine, and the dry steps and the air are the same dark" {
@@ -96,7 +163,7 @@ test "in every storey the wet spots shine, and the dry steps and the air are the
     player.climb_to(stop)
     tab.resize(1000, 560)
     player.stand(50)
-    picture = Picture { tab, game: player.game }
+    picture = Picture.of(player)
     expect picture.expect_dark(picture.grid()) >= 20
     for index, step in player.game.tower.steps {
       edge = along_top(step)
@@ -104,6 +171,8 @@ test "in every storey the wet spots shine, and the dry steps and the air are the
       if picture.expect_dark(edge + [stone]) > 0 { seen_dry.add(index) }
       if picture.expect_wet_spots_to_shine(step) > 0 { seen_wet.add(index) }
     }
+
+    if stop < 44 { _ = watch_leap(edit player) }
   }
 
   // No step was passed over, but for the ground, which is under the pool.
@@ -116,4 +185,57 @@ test "in every storey the wet spots shine, and the dry steps and the air are the
   // One step under the roof, the climb isn't over, even after the wait for the daybreak.
   player.stand(40)
   expect tab.texts(css(".storey h1")) == ["The Belfry"] and tab.count(css(".results")) == 0
+}
+
+// Holds each set of keys for its number of frames. Step 12 has to be dry enough to look at in all.
+fn watch_over_step_12(edit player: Player, moves: [(List<Text>, Int)]) {
+  for (keys, frames) in moves {
+    for _ in 0..frames {
+      expect watch_frame(edit player, keys).has(12)
+      expect Picture.of(player).expect_wet_spots_to_shine(player.game.tower.steps[11]) > 0
+    }
+  }
+}
+
+// The wait is quicker in a small window, and the camera then has to zoom in again.
+fn let_steps_dry(edit player: Player) {
+  player.tab.resize(250, 140)
+  player.stand(16 * 20)
+  player.tab.resize(1000, 560)
+  player.stand(50)
+}
+
+test "a dry step stays dark in every frame as she jumps, falls, floats and spins" {
+  set_time_limit(10m)
+  var player = Player(begin())
+
+  // She fills the umbrella under the leak of step 11.
+  player.climb_to(11)
+  for _ in 0..4 { player.show_frame(["right"]) }
+  while player.game.water.umbrella.held < 36 { player.show_frame(["down"]) }
+  player.climb_to(12)
+  for _ in 0..4 { player.show_frame(["left"]) }
+  let_steps_dry(edit player)
+
+  // She jumps with a full bowl, and then spins on the step.
+  watch_over_step_12(edit player, [(["space"], 1), ([], 15), (["x"], 8)])
+  let_steps_dry(edit player)
+
+  // She spins in mid-air, which empties the bowl and lets her float.
+  watch_over_step_12(edit player, [(["space"], 3), (["space", "x"], 10)])
+  expect player.game.climber.is_floating and player.game.water.umbrella.thrown == 18 + 36
+  let_steps_dry(edit player)
+
+  // With an empty umbrella she jumps straight up, floats all the way down, and leaps for step 13.
+  watch_over_step_12(edit player, [(["space"], 1), ([], 15), (["space"], 40), ([], 1)])
+  seen = watch_leap(edit player)
+  expect seen.has(12) and seen.has(13)
+
+  // She runs back off that step without a jump, and then leaps round the end of 12 and down to 10.
+  player.stand(20)
+  while player.game.climber.body.x < 555 * px { watch_over_step_12(edit player, [(["right"], 1)]) }
+  watch_over_step_12(edit player, [(["right", "space"], 1), (["right"], 6), (["left"], 10)])
+  expect player.game.climber.body.dy == -1100
+  while not player.game.climber.is_standing() { expect watch_frame(edit player, ["left"]).has(12) }
+  expect player.game.last_step == 10
 }

@@ -1,5 +1,6 @@
 // Helpers for the tests that play the page.
 import test_tabs { BrowserTab, TestColor, open_blank_tab, role, wait }
+import ./paint/camera { drawn_at }
 import ./rules/autopilot { next_stride }
 import ./rules/builder
 import ./rules/climber { Stride }
@@ -37,9 +38,10 @@ pub fn brightness(color: TestColor) -> Int { color.r + color.g + color.b }
 
 // Whether her yellow coat shows just over this place.
 pub fn is_her_at(tab: BrowserTab, x: F64, y: F64 = 0.0) -> Bool {
-  color = color_near_ground(tab, x, y + 12.0)
-  color.r > 220 and color.g > 150 and color.b < 120
+  is_coat(color_near_ground(tab, x, y + 12.0))
 }
+
+pub fn is_coat(color: TestColor) -> Bool { color.r > 220 and color.g > 150 and color.b < 120 }
 
 // Climbs tower 1 up to a step by the keys, and returns the game as the rules say that it went. It
 // leaves the window small, which is quicker to draw.
@@ -51,8 +53,10 @@ pub fn climb_to(tab: BrowserTab, step: Int) -> Game {
 
 // Plays tower 1 on a page that has just begun, and plays the same ticks by the rules in `game`.
 pub type Player {
-  tab: BrowserTab,
+  pub readonly tab: BrowserTab,
   pub readonly game: Game,
+  // The height of the middle of the screen, which trails her as the page's camera does.
+  pub readonly eye_level: F64 = 170.0,
   keys: List<Text> = [],
   // The page is left to fall behind for as long as the same keys are held.
   frames_behind: Int = 0,
@@ -79,7 +83,7 @@ pub fn Player.climb_to(edit self, step: Int) {
   @tab.resize(250, 140)
   while @game.last_step < step {
     expect @game.now < 9000
-    @play_frame(autopilot_keys(@game, @keys.has("space")))
+    @play_frame(@keys_for_next_step())
   }
 
   @hold_only([])
@@ -89,6 +93,14 @@ pub fn Player.stand(edit self, frames: Int) {
   for _ in 0..frames { @play_frame([]) }
   @hold_only([])
 }
+
+// Plays one frame, and lets the page draw it.
+pub fn Player.show_frame(edit self, keys: [Text]) {
+  @play_frame(keys)
+  @hold_only(keys)
+}
+
+pub fn Player.keys_for_next_step(self) -> List<Text> { autopilot_keys(@game, @keys.has("space")) }
 
 // One long press of Space both jumps and floats, so it's let go before the next jump.
 fn autopilot_keys(game: Game, is_space_down: Bool) -> List<Text> {
@@ -114,6 +126,8 @@ fn Player.play_frame(edit self, keys: [Text]) {
   })
 
   for _ in 0..2 { @game.advance(Controls { stride }) }
+  (_, height) = drawn_at(@game.climber.body, 1.0)
+  @eye_level += (max(height + 70.0, 170.0) - @eye_level) * (1.0 - (-3.5 * 0.05).exp())
 
   if keys != @keys { @hold_only(keys) }
   @frames_behind += 1
