@@ -111,8 +111,9 @@ There's also a second of sparks at a landing on faith, and the figures and hints
 
 - Proved: the painters are given a `Sight` of the game, which has the tower just when the climb is
   won.
-- Checked by the compiler: only the painters draw on the canvas, the game is private to
-  `session.stet`, and no other file can call the builder.
+- Checked by the compiler: only the painters draw on the canvas, and the game is private to
+  `session.stet`. No file outside `rules/`, even that one, can call the builder or read a game's
+  tower, except through a `Sight`.
 - Only tested: what they draw from the water, the leaks and the camera that they are given. One test
   stops eight times on the way up tower 1, and reads the pixels of every step but the ground, the
   walls and the air. Wet spots have to shine, and places away from her and the water have to be the
@@ -120,8 +121,8 @@ There's also a second of sparks at a landing on faith, and the figures and hints
   one from each storey. Another does that over dry steps while she jumps with and without water,
   floats, spins on a step and in mid-air, walks off an edge and falls at full speed. Others watch a
   step through a spin until it dries, and find every step and star at the top.
-- Not checked: what else `session.stet` hands out. The views get the figures, the hint and the
-  camera's target. `framing` and `score` get the whole game, to aim the camera and choose the notes.
+- Left to those tests: that no function of the rules gives a step away, and that nothing finds one
+  by playing a copy of the game ahead. They read only the canvas, and only in tower 1.
 
 The controls, hints and figures are only tested. The notes that are chosen for the sound have a
 test, but nobody has listened to them.

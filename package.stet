@@ -8,7 +8,8 @@ limits site
   only site/src/paint/ may use Canvas
   only site/src/app, site/src/hud, site/src/menus, site/src/results, site/src/stage may use site/src/session.stet
 
-  // Nor can a view or a painter find the steps by building the tower again.
-  only site/src/session may use site/src/rules/builder.build
+  // Nor can anything find the steps by building the tower again. The session gets it inside a game.
+  only site/src/rules/game may use site/src/rules/builder.build
+  only site/src/session may use site/src/rules/game.Game.in_tower
 
 ui site/

@@ -1,5 +1,6 @@
 // Where the camera should be on the title, during the climb and at the top.
 import ./rules/game { Game }
+import ./rules/sight { Sight }
 import ./rules/steps { tower_width }
 import ./rules/storeys { Storey }
 import ./paint/camera { Bounds, Camera, Screen, drawn_at, following, pixels }
@@ -29,10 +30,11 @@ pub fn beside_title(game: Game, screen: Screen) -> Camera {
 }
 
 pub fn beside_results(game: Game, focus: Focus, screen: Screen) -> Camera {
+  tower = Sight.of(game).tower else panic("the results only come once the climb is won")
   subject = match focus {
-    :tower => wall_to_wall(-110.0, pixels(game.tower.height()) + 250.0)
+    :tower => wall_to_wall(-110.0, pixels(tower.height()) + 250.0)
     :storey(storey) => {
-      floors = game.tower.steps.filter(step => step.is_floor())
+      floors = tower.steps.filter(step => step.is_floor())
       wall_to_wall(
         pixels(floors[Int(storey)].top) - 50.0,
         pixels(floors[Int(storey) + 1].top) + 90.0,

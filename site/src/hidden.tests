@@ -1,6 +1,7 @@
 // Reads the canvas all the way up a tower, and compares it with where the rules have the water.
 import test_tabs { BrowserTab, TestColor, css, role }
 import ./playing { Player, begin, brightness, is_coat }
+import ./rules/autopilot { tower_of }
 import ./rules/game { Game, Point }
 import ./rules/steps { Step, px, tile }
 import ./rules/wetness { Spot }
@@ -73,7 +74,7 @@ fn Picture.is_near_her(self, place: Point) -> Bool {
 // Each distance is as far as that thing is drawn, with its glow, its tail or its spray.
 fn is_near_water(game: Game, place: Point) -> Bool {
   water = game.water
-  game.tower.leaks.any(leak => is_near(place, leak.x, leak.y, 34))
+  tower_of(game).leaks.any(leak => is_near(place, leak.x, leak.y, 34))
     or water.drops.any(drop => is_near(place, drop.body.x, drop.body.y, 38))
     or water.splashes.any(splash => is_near(place, splash.x, splash.y, 28))
     or water.wetness.marks.any((spot, wetted_at) => {
@@ -130,7 +131,7 @@ fn watch_frame(edit player: Player, keys: [Text]) -> Set<Int> {
   // Her coat shows that the test has the camera where the page does.
   expect is_coat(picture.color_at(picture.feet().x, picture.feet().y + 13 * px))
   var seen = Set<Int>()
-  for index, step in player.game.tower.steps {
+  for index, step in tower_of(player.game).steps {
     stone = Point { x: step.middle(), y: step.top - 8 * px }
     under_her = Point { x: picture.feet().x, y: step.top - 2 * px }
     if picture.expect_dark(along_top(step) + [stone, under_her]) > 2 { seen.add(index) }
@@ -165,7 +166,7 @@ test "in every storey the wet spots shine, and the dry steps and the air are the
     player.stand(50)
     picture = Picture.of(player)
     expect picture.expect_dark(picture.grid()) >= 20
-    for index, step in player.game.tower.steps {
+    for index, step in tower_of(player.game).steps {
       edge = along_top(step)
       stone = Point { x: step.middle(), y: step.top - 8 * px }
       if picture.expect_dark(edge + [stone]) > 0 { seen_dry.add(index) }
@@ -192,7 +193,7 @@ fn watch_over_step_12(edit player: Player, moves: [(List<Text>, Int)]) {
   for (keys, frames) in moves {
     for _ in 0..frames {
       expect watch_frame(edit player, keys).has(12)
-      expect Picture.of(player).expect_wet_spots_to_shine(player.game.tower.steps[11]) > 0
+      expect Picture.of(player).expect_wet_spots_to_shine(tower_of(player.game).steps[11]) > 0
     }
   }
 }

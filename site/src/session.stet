@@ -53,7 +53,7 @@ fn number_in_address() -> TowerNumber {
 }
 
 fn new_game(tower_number: TowerNumber) -> Game {
-  var fresh = Game(builder.build(tower_number))
+  var fresh = Game.in_tower(tower_number)
   for _ in 0..head_start_ticks { fresh.idle() }
   fresh
 }

@@ -1,5 +1,6 @@
 import test_tabs { BrowserTab, TestColor, css, role, wait }
 import ./playing { begin, brightness, climb_to }
+import ./rules/autopilot { tower_of }
 import ./rules/game { Game, Point }
 import ./rules/steps { px }
 
@@ -16,7 +17,7 @@ fn color_by_day(tab: BrowserTab, place: Point, lift: F64 = 0.0) -> TestColor {
 fn is_gold(color: TestColor) -> Bool { color.r > 230 and 170 < color.g < 225 and color.b < 110 }
 
 fn expect_whole_staircase(tab: BrowserTab, game: Game) {
-  for step in game.tower.steps {
+  for step in tower_of(game).steps {
     stone = color_by_day(tab, Point { x: step.middle(), y: step.top - 7 * px })
     expect stone.r > 150
   }

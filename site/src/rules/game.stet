@@ -1,5 +1,6 @@
 // One climb of one tower, a tick at a time.
 import ./body { Body, is_solid_move, is_supported, resting }
+import ./builder { TowerNumber }
 import ./climber { Climber, Stride }
 import ./drop { Drop }
 import ./steps { px, tower_width }
@@ -22,7 +23,8 @@ pub data Landing { step: Int, place: Point, tick: Int, path: List<Point> }
 data TakeOff { wetness: Wetness, tick: Int }
 
 pub type Game {
-  pub readonly tower: Tower,
+  // Only the rules can read the steps. Anything else has to go by a Sight, which hides them.
+  internal readonly tower: Tower,
   pub readonly climber: Climber,
   pub readonly water: Water,
   // The water runs before the climb and after it, so it has a clock of its own.
@@ -63,6 +65,8 @@ pub fn Game.new(take tower: Tower) -> Game {
 
   Game { tower, climber, water: Water(), visited: Set.of([0]) }
 }
+
+pub fn Game.in_tower(number: TowerNumber) -> Game { Game(builder.build(number)) }
 
 pub fn Game.is_won(self) -> Bool {
   claim result == @visited.has(@tower.steps.size - 1)
