@@ -1,16 +1,16 @@
-import test_tabs { BrowserTab, css, open_blank_tab, role, wait }
-import ./playing { begin, is_her_at }
+import test_tabs { BoundingBox, BrowserTab, css, open_blank_tab, role, wait }
+import ./playing { begin, is_coat, is_her_at }
 
 with test_tabs
 
 const steering = "Walk left or right"
 
-fn begin_by_touch(width: Int, height: Int) -> BrowserTab {
+fn begin_by_touch(width: Int, height: Int, address: Str = "/") -> BrowserTab {
   tab = open_blank_tab()
   tab.add_touch_screen()
   tab.resize(width, height)
   tab.set_frame_rate(20)
-  tab.visit("/")
+  tab.visit(address)
   tab.tap("Begin the climb")
   wait(2s)
   tab
@@ -63,5 +63,40 @@ test "on a phone, either way up, everything fits and the hint is clear of the bu
   for box in tab.bounding_boxes(css(".steering, .actions button, .figures p, .buttons button")) {
     expect box.x >= 0.0 and box.x + box.width <= F64(width) and box.y + box.height <= F64(height)
     expect not box.overlaps(hint)
+  }
+}
+
+fn buttons(tab: BrowserTab) -> List<BoundingBox> {
+  boxes = tab.bounding_boxes(css(".steering, .actions button"))
+  expect boxes.size == 4
+  boxes
+}
+
+// A box round her and her umbrella, in the screen's pixels, with some to spare.
+fn find_her(tab: BrowserTab) -> BoundingBox {
+  for y in reverse 180..360 by 5 {
+    for x in 100..700 by 5 {
+      if is_coat(tab.color_at(role(:img), F64(x), F64(y))) {
+        return BoundingBox { x: F64(x - 24), y: F64(y - 44), width: 48.0, height: 54.0 }
+      }
+    }
+  }
+
+  panic("she isn't on the screen")
+}
+
+test "on a phone on its side, no button covers her at the start of tower 999, or at a wall" {
+  set_time_limit(3m)
+  tab = begin_by_touch(800, 360, address: "/?tower=999")
+  for (thumb, across) in [(none, 132.0), (some(30.0), 117.0), (some(110.0), 683.0)] {
+    if thumb is some(x) {
+      tab.finger_down(role(:group, steering), x, 36.0)
+      wait(5s)
+      tab.finger_up()
+    }
+
+    her = find_her(tab)
+    expect her.x < across < her.x + her.width
+    expect buttons(tab).filter(button => button.overlaps(her)) == []
   }
 }
