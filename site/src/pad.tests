@@ -1,4 +1,5 @@
 import test_tabs { BoundingBox, BrowserTab, css, open_blank_tab, role, wait }
+import ./paint/camera { Screen, following }
 import ./playing { begin, is_coat, is_her_at }
 
 with test_tabs
@@ -98,5 +99,39 @@ test "on a phone on its side, no button covers her at the start of tower 999, or
     her = find_her(tab)
     expect her.x < across < her.x + her.width
     expect buttons(tab).filter(button => button.overlaps(her)) == []
+  }
+}
+
+// Where she and her umbrella are on the screen, once the camera has settled.
+fn her_box(x: F64, y: F64, facing: Int, screen: Screen) -> BoundingBox {
+  camera = following(x, y, facing, screen)
+  view = camera.bounds(screen)
+  BoundingBox {
+    x: (x - 27.0 - view.left) * camera.zoom,
+    y: (view.top - y - 72.0) * camera.zoom,
+    width: 54.0 * camera.zoom,
+    height: 72.0 * camera.zoom,
+  }
+}
+
+test "on any touch screen, she's in view and clear of every button wherever she stands" {
+  set_time_limit(5m)
+  tab = begin_by_touch(390, 800)
+  for (short, long) in [(320, 568), (360, 640), (375, 667), (360, 800), (390, 800), (768, 1024)] {
+    for (width, height) in [(long, short), (short, long)] {
+      tab.resize(width, height)
+      covered = buttons(tab) + tab.bounding_boxes(css(".buttons button"))
+      screen = Screen { width: F64(width), height: F64(height) }
+
+      // From 100 pixels up, the camera rises with her, so one height stands for all the rest.
+      for y in [0.0, 48.0, 80.0, 100.0, 2000.0] {
+        for x in 0..=880 by 4 {
+          for her in [-1, 1].map(facing => her_box(F64(x), y, facing, screen)) {
+            expect covered.filter(button => button.overlaps(her)) == []
+            expect her.y > 0.0 and her.y + her.height < screen.height
+          }
+        }
+      }
+    }
   }
 }
