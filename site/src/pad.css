@@ -1,3 +1,4 @@
+/* paint/camera.stet keeps her out of the room that this takes. */
 .pad {
   position: absolute;
   inset: auto 0 0;

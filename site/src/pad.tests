@@ -121,7 +121,7 @@ test "on any touch screen, she's in view and clear of every button wherever she 
     for (width, height) in [(long, short), (short, long)] {
       tab.resize(width, height)
       covered = buttons(tab) + tab.bounding_boxes(css(".buttons button"))
-      screen = Screen { width: F64(width), height: F64(height) }
+      screen = Screen { width: F64(width), height: F64(height), is_touch: true }
 
       // From 100 pixels up, the camera rises with her, so one height stands for all the rest.
       for y in [0.0, 48.0, 80.0, 100.0, 2000.0] {

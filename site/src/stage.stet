@@ -43,12 +43,13 @@ fn run(canvas: HTMLCanvasElement) {
 }
 
 fn current_shot() -> Shot {
-  screen = screen_size()
+  screen = current_screen()
   target = session.camera_target(screen)
   Shot { screen, target, lag: session.lag(), is_paused: session.phase == :paused }
 }
 
-fn screen_size() -> Screen {
+fn current_screen() -> Screen {
   (width, height) = Window.size()
-  Screen { width: F64(max(width, 1)), height: F64(max(height, 1)) }
+  is_touch = Window.matches_media("(pointer: coarse)")
+  Screen { width: F64(max(width, 1)), height: F64(max(height, 1)), is_touch }
 }

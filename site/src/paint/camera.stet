@@ -1,12 +1,19 @@
 // Which part of the tower is on the screen. The painters work in the tower's pixels, with y up.
 import ../rules/body { Body }
 import ../rules/steps { px, tower_width }
+import ../rules/water { rim_radius }
 
 // However small the window is, it shows at least this much, which has room for the widest gap.
 const least_width = 500.0
 const least_height = 560.0
 
-pub data Screen { width: F64, height: F64 }
+// pad.css puts a row of buttons along the bottom of a touch screen, and the spin's over its right
+// end. These are in the screen's pixels, with 8 to spare.
+const pad_row_height = 98.0
+const spin_button_top = 166.0
+const spin_button_inset = 88.0
+
+pub data Screen { width: F64, height: F64, is_touch: Bool = false }
 
 // `x` and `y` are the point of the tower that's in the middle of the screen.
 pub data Camera { x: F64, y: F64, zoom: F64 }
@@ -26,7 +33,15 @@ pub fn following(x: F64, y: F64, facing: Int, screen: Screen) -> Camera {
   middle = pixels(tower_width) / 2.0
   room = max(middle + 30.0 - screen.width / zoom / 2.0, 0.0)
   ahead = x + 40.0 * F64(facing)
-  Camera { x: ahead.clamp(middle - room, middle + room), y: max(y + 70.0, 170.0), zoom }
+  camera = Camera { x: ahead.clamp(middle - room, middle + room), y: max(y + 70.0, 170.0), zoom }
+  if screen.is_touch { camera.clear_of_pad(x, y, screen) } else { camera }
+}
+
+// Looks lower, if that's needed to keep her feet over the buttons.
+fn Camera.clear_of_pad(self, x: F64, y: F64, screen: Screen) -> Camera {
+  inset = (@bounds(screen).right - x - pixels(rim_radius)) * @zoom
+  covered = if inset < spin_button_inset { spin_button_top } else { pad_row_height }
+  Camera { ..self, y: min(@y, y + (screen.height / 2.0 - covered) / @zoom) }
 }
 
 // How much of the way to its target something goes in `seconds`, at any frame rate.

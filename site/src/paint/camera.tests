@@ -13,3 +13,12 @@ test "a phone shows the far side of the widest gap that she faces" {
 
 expect easing(4.0, 0.0) == 0.0
 expect drawn_at(Body(1000, 2000, dx: 200, dy: -400), 0.5) == (9.0, 22.0)
+
+test "a touch screen only moves the camera where its buttons would be in the way" {
+  keys = Screen { width: 800.0, height: 360.0 }
+  touch = Screen { ..keys, is_touch: true }
+  expect following(0.0, 0.0, 1, keys).y == 170.0 and following(0.0, 0.0, 1, touch).y < 170.0
+  expect following(879.0, 375.0, 1, touch) == following(879.0, 375.0, 1, keys)
+  expect following(879.0, 0.0, 1, Screen { ..phone, is_touch: true })
+    == following(879.0, 0.0, 1, phone)
+}
