@@ -29,17 +29,32 @@ fn is_in_view(tab: BrowserTab, button: Str) -> Bool {
 }
 
 // The footer stays at the bottom of the panel, and the list goes under it.
-fn storeys_in_view(tab: BrowserTab) -> Int {
-  (panel, footer) = (tab.bounding_box(css(".results")), tab.bounding_box(css(".results footer")))
-  tab.bounding_boxes(css(".name"))
-    .count(name => is_inside(name, panel) and not name.overlaps(footer))
+fn is_end_of_list_in_view(tab: BrowserTab) -> Bool {
+  (last, footer) = (tab.bounding_box(css("li:last-child")), tab.bounding_box(css("footer")))
+  is_inside(last, tab.bounding_box(css(".results"))) and last.y + last.height <= footer.y
 }
 
-test "on a phone the results show that there are more storeys, and lead to the last" {
+// However far it's scrolled, either the list's end is in view or a sign says that it goes on.
+fn expect_no_storey_to_go_unnoticed(tab: BrowserTab) {
+  tab.scroll_by(css(".results"), 0.0, -2000.0)
+  for _ in 0..8 {
+    wait(100ms)
+    expect is_end_of_list_in_view(tab) or is_in_view(tab, more)
+    expect is_in_view(tab, "Next tower")
+    tab.scroll_by(css(".results"), 0.0, 70.0)
+  }
+
+  expect is_end_of_list_in_view(tab) and not tab.is_visible(more)
+}
+
+// The climb is slow to play, so this one test tries every size.
+test "on any screen the results show that there are more storeys, and lead to the last" {
   set_time_limit(10m)
   tab = win_on_a_touch_screen()
-  tab.resize(390, 800)
-  wait(200ms)
-  expect is_in_view(tab, "Next tower")
-  expect storeys_in_view(tab) == 5 or is_in_view(tab, more)
+  for (short, long) in [(320, 568), (375, 667), (360, 800), (390, 800), (560, 1000), (768, 1024)] {
+    for (width, height) in [(short, long), (long, short)] {
+      tab.resize(width, height)
+      expect_no_storey_to_go_unnoticed(tab)
+    }
+  }
 }
