@@ -10,7 +10,7 @@ has only been tried in Chromium.
 
     stet run --watch    # serves it at http://127.0.0.1:8080 (needs Node 22.15 or later)
     stet prove
-    stet test           # needs Chromium, and takes a minute or two
+    stet test           # needs Chromium, and takes a few minutes
     stet release        # writes the site to site/dist
 
 ## How to play
@@ -125,8 +125,10 @@ There's also a second of sparks at a landing on faith, and the figures and hints
 - Left to those tests: that no function of the rules gives a step away, and that nothing finds one
   by playing a copy of the game ahead. They read only the canvas, and only in tower 1.
 
-The controls, hints and figures are only tested. The notes that are chosen for the sound have a
-test, but nobody has listened to them.
+The controls, hints and figures are only tested. So are two rules for small screens, at twelve sizes
+each: no touch button covers her or her umbrella once the camera has settled, and the results show
+"More storeys" until the end of their list is in view. The notes that are chosen for the sound have
+a test, but nobody has listened to them.
 
 ## The code
 

@@ -10,6 +10,7 @@
   max-height: calc(100% - 24px);
   padding: 1.4rem 1.4rem 0;
   overflow: auto;
+  scroll-padding-bottom: 7rem;
   translate: 0 -50%;
   border: 1px solid var(--rule);
   border-radius: 18px;
@@ -92,6 +93,20 @@ footer {
 }
 
 footer button { flex: 1; height: 2.6rem }
+
+/* This lies over the list, so that its coming and going moves nothing. */
+footer .more {
+  position: absolute;
+  inset: auto 0 100%;
+  height: 2rem;
+  min-height: 0;
+  border: 0;
+  border-top: 1px solid var(--rule);
+  border-radius: 0;
+  background: inherit;
+  box-shadow: none;
+  color: var(--water);
+}
 
 .back {
   position: absolute;

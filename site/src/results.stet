@@ -1,9 +1,13 @@
 // What's shown beside the tower once it has been climbed.
+import browser
 import icons { Icon }
 import ./hud { SoundButton, clock_text }
 import ./framing { Focus }
 import ./rules/storeys { Storey }
 import ./session
+
+// results.css leaves at least this many pixels between the list and the footer.
+const gap_under_list = 8.0
 
 const legend =
   "Each star is a landing where no water showed as you took off. Choose one to look closer."
@@ -16,6 +20,7 @@ table verdict(landings_on_faith: Int) -> Text {
 
 pub view Results() {
   var is_shown = false
+  var has_more_below = false
 
   // The daybreak comes first, and by then the last jump's key has been let go.
   task wait_for_daybreak {
@@ -23,8 +28,26 @@ pub view Results() {
     @is_shown = true
   }
 
+  // On a small screen the list goes on under the footer, where nothing of it may show.
+  fn measure(panel: HTMLElement) {
+    @has_more_below =
+      F64(panel.scroll_height - panel.client_height) - panel.scroll_top > gap_under_list
+  }
+
+  fn keep_measuring(panel: HTMLElement) {
+    ResizeObserver(_ => measure(panel)).observe(panel)
+    panel.on_scroll(_ => measure(panel))
+  }
+
   if @is_shown {
-    <section class="results" aria-label="Results" tabindex="-1" autofocus>
+    <section
+      id="results"
+      class="results"
+      aria-label="Results"
+      tabindex="-1"
+      autofocus
+      on.mount={keep_measuring(element)}
+    >
       <p class="eyebrow">"The top of tower {session.number}"</p>
       <SoundButton class="sound"/>
       <h1>"It was there all along."</h1>
@@ -34,6 +57,12 @@ pub view Results() {
         for storey in Storey.all.reversed() { <StoreyRow storey={storey}/> }
       </ul>
       <footer>
+        if @has_more_below {
+          <button class="more" on.click={scroll_to_end()}>
+            "More storeys"
+            <Icon name={icons.chevrons_down}/>
+          </button>
+        }
         <button class="primary" on.click={session.start(session.next_number())}>
           "Next tower"
         </button>
@@ -47,6 +76,11 @@ pub view Results() {
       </button>
     }
   }
+}
+
+fn scroll_to_end() {
+  panel = document.element("section#results")
+  panel.scroll_top = panel.scroll_height
 }
 
 view Figures() {

@@ -57,4 +57,13 @@ test "on any screen the results show that there are more storeys, and lead to th
       expect_no_storey_to_go_unnoticed(tab)
     }
   }
+
+  tab.resize(390, 800)
+  tab.scroll_by(css(".results"), 0.0, -2000.0)
+  wait(100ms)
+  tab.tap(more)
+  wait(100ms)
+  expect is_end_of_list_in_view(tab) and is_in_view(tab, "The Belfry")
+  tab.tap("The Cistern")
+  expect tab.attribute("The Cistern", "aria-pressed") == "true" and tab.is_visible("Whole tower")
 }
