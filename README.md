@@ -40,6 +40,21 @@ towers, and `?tower=12` links to one.
 - A drop is *hers* once she has flung or spilled it. It stays hers as it runs, drips or bounces,
   until it drains or is caught again.
 
+## Draughts
+
+A draught is a fixed box of moving air within one storey, over the gap of one jump. That jump is too
+high or too far without it, even at a run.
+
+- A tower has half as many as its number, rounded down, and six at most. Tower 2's is an updraught,
+  tower 3's is a side draught, and later towers have both kinds.
+- The Cistern has none, and no other storey has more than one of each kind. Two towers in a row
+  never have one at the same jump.
+- Up to tower 5, a leak drips through each one. From tower 6 at least one is *dry*: no water enters
+  it but by her doing. She can hop to its take-off from a leak, with a full bowl.
+- A draught carries every drop that's in the air inside it. It carries her while her feet are inside
+  it, she's in the air, jump is held and the umbrella is open.
+- Only towers 2 and 3 have a hint at the take-off. At the top every draught appears, with arrows.
+
 ## The rules that it keeps
 
 The proofs are about `site/src/rules/`, for any tower and any keys. They're about calls that return,
