@@ -55,6 +55,19 @@ high or too far without it, even at a run.
   it, she's in the air, jump is held and the umbrella is open.
 - Only towers 2 and 3 have a hint at the take-off. At the top every draught appears, with arrows.
 
+Here is just how they're moved, in pixels and ticks. A box has its left and bottom edges, and not
+its right and top ones. What counts is where a drop or her feet are as the tick begins.
+
+- **An updraught** takes the speed upward that the drop or she would have had in still air, and adds
+  0.9, but only up to a speed of 4. It always adds at least 0.2. Gravity takes 0.4 in each tick, so
+  a falling drop gains 0.5 until it's rising at 4, and a jump slows to 4 by 0.2 in each tick.
+- **A side draught** adds 0.6 to a drop's speed downwind in each tick, with no limit. She steers
+  toward a speed of 3.2, 0 or -3.2, by up to 0.4 in each tick. The draught moves that aim 2.8
+  downwind, and then adds 0.2 to her speed. So she settles at 3 with no arrow held, at 6.2 with the
+  wind, and at 0.2 against it. It doesn't change how either of them falls.
+- **The top 12 pixels of an updraught** are a side draught as well, for both of them, and blow toward
+  the next step. Otherwise a drop would bob there for ever.
+
 ## The rules that it keeps
 
 The proofs are about `site/src/rules/`, for any tower and any keys. They're about calls that return,

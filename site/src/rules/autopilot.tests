@@ -14,7 +14,7 @@ pub fn next_stride(game: Game) -> Stride {
   (here, next) = (steps[game.last_step], steps[game.last_step + 1])
   if not game.climber.is_standing() {
     heading = steer(game.climber, nearest_footing(next, here))
-    return Stride { heading, floats: not can_hop(steps, game.last_step) }
+    return Stride { heading, floats: not can_hop(steps, game.tower.draughts, game.last_step) }
   }
 
   if is_at(game, nearest_footing(here, next)) { return Stride { jumps: true } }

@@ -36,7 +36,7 @@ pub fn build(number: TowerNumber) -> Tower {
 
   roof = steps[steps.size - 1]
   leaks.push(Leak { x: 0, y: roof.top + rain_height, period: 2, spread: tower_width })
-  tower.checked(steps, leaks) else panic("one storey is in the way of another")
+  tower.checked(steps, [], leaks) else panic("one storey is in the way of another")
 }
 
 // A flight is a storey's floor, its steps and the floor above.
@@ -53,11 +53,16 @@ fn climbable_flight(edit rng: Rng, storey: Storey, floor: Step) -> List<Step> {
 // Every jump is in reach, and only a glide makes her give up her water to float.
 fn is_fair(storey: Storey, flight: [Step]) -> Bool {
   for from, move in storey.moves() {
-    fits = if move.leap() == :glide { can_reach_next(flight, from) } else { can_hop(flight, from) }
+    fits = if move.leap() == :glide {
+      can_reach_next(flight, [], from)
+    } else {
+      can_hop(flight, [], from)
+    }
+
     if not fits { return false }
   }
 
-  can_hop(flight, flight.size - 2)
+  can_hop(flight, [], flight.size - 2)
 }
 
 fn draft_flight(edit rng: Rng, storey: Storey, floor: Step) -> List<Step>? {

@@ -20,25 +20,27 @@ test "a number always gives the same tower, and the next number gives another" {
 test "every tower can be climbed in one go" {
   set_time_limit(5m)
   for number in 1..=tower_count {
-    steps = build(number).steps
+    tower = build(number)
+    steps = tower.steps
     var climber = Climber { body: resting(steps, 0, tower_width / 2) }
     for from in 0..steps.size - 1 {
-      walk_and_jump(edit climber, steps, from)
+      walk_and_jump(edit climber, tower, from)
       expect (number, climber.body.ground) == (number, some(from + 1))
     }
   }
 }
 
-fn walk_and_jump(edit climber: Climber, steps: [Step], from: Int) {
+fn walk_and_jump(edit climber: Climber, tower: Tower, from: Int) {
+  (steps, draughts) = (tower.steps, tower.draughts)
   take_off = nearest_footing(steps[from], steps[from + 1])
   while climber.body.dx != 0 or (climber.body.x - take_off).abs() > 3 * px {
-    climber.advance(steps, Stride { heading: steer(climber, take_off) })
+    climber.advance(steps, draughts, Stride { heading: steer(climber, take_off) })
   }
 
   aim = nearest_footing(steps[from + 1], steps[from])
-  floats = not can_hop(steps, from)
-  climber.advance(steps, Stride { jumps: true })
+  floats = not can_hop(steps, draughts, from)
+  climber.advance(steps, draughts, Stride { jumps: true })
   while not climber.is_standing() {
-    climber.advance(steps, Stride { heading: steer(climber, aim), floats })
+    climber.advance(steps, draughts, Stride { heading: steer(climber, aim), floats })
   }
 }

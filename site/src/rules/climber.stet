@@ -1,12 +1,18 @@
 // How the climber runs, jumps and floats. A tick is a sixtieth of a second.
 import ./body { Body, gravity, is_solid_move }
+import ./draught { Draught, Wind, still, wind_at }
 import ./steps { Step, tower_width }
 
 pub const run_speed = 320
 pub const run_grip = 40
 pub const float_speed = 100
-const jump_speed = 860
+pub const jump_speed = 860
 const fastest_fall = 1100
+
+// A side draught adds `wind_speed` to the speed that she steers for, and `wind_push` to her speed
+// in each tick. Together they're less than she runs, so she can still make headway against it.
+const wind_speed = 280
+const wind_push = 20
 
 // She can't see the edges, so a jump still counts if it's pressed a little late or early.
 const grace_ticks = 7
@@ -20,6 +26,8 @@ pub data Climber {
   body: Body,
   facing: Heading = 1,
   is_floating: Bool = false,
+  // The wind that carried her in this tick.
+  wind: Wind = still,
   // How many more ticks she may jump for, and how many more a press will wait for a foothold.
   foothold_ticks: Int = 0,
   wish_ticks: Int = 0,
@@ -27,21 +35,29 @@ pub data Climber {
 
 pub fn Climber.is_standing(self) -> Bool { @body.ground is not none }
 
-pub fn Climber.advance(edit self, steps: [Step], stride: Stride) {
+pub fn Climber.advance(edit self, steps: [Step], draughts: [Draught], stride: Stride) {
   claim is_solid_move(steps, old @body, @body)
 
-  // Nothing but a step holds her up, and nothing but a wall stops her running.
+  // The wind only has her while she holds jump.
+  claim @wind == if stride.floats { wind_at(draughts, old @body) } else { still }
+
+  // Nothing but a step or an updraught holds her up, and nothing but a wall stops her running.
   claim if @body.ground is none {
     @body.y == old @body.y + @body.dy
-      and (@body.dy < old @body.dy or @body.dy <= -float_speed or @body.dy == jump_speed)
+      and (@body.dy < old @body.dy
+        or @body.dy <= -float_speed
+        or @body.dy == @wind.lifted(jump_speed)
+        or (@wind.lifts and @body.dy <= 400))
   }
 
   claim @body.x == 0
     or @body.x == tower_width - 1
-    or (@body.x == old @body.x + @body.dx and (@body.dx - old @body.dx).abs() <= run_grip)
+    or (@body.x == old @body.x + @body.dx
+      and (@body.dx - old @body.dx - 20 * @wind.across).abs() <= run_grip)
 
-  // She can't climb the air. A jump takes a step, or the 7 ticks after one, and uses those up.
-  claim if @body.dy > 0 and @body.dy >= old @body.dy {
+  // She can't climb the air, except that an updraught lifts her at up to 4 pixels a tick. A jump
+  // takes a step, or the 7 ticks after one, and uses those up.
+  claim if @body.dy > (if @wind.lifts { 400 } else { 0 }) and @body.dy >= old @body.dy {
     (old @is_standing() or old @foothold_ticks > 0) and @foothold_ticks == 0
   }
 
@@ -50,6 +66,7 @@ pub fn Climber.advance(edit self, steps: [Step], stride: Stride) {
   @foothold_ticks = if @is_standing() { grace_ticks } else { max(@foothold_ticks - 1, 0) }
   @wish_ticks = if stride.jumps { grace_ticks } else { max(@wish_ticks - 1, 0) }
   @is_floating = stride.floats and @body.dy < 0
+  @wind = if stride.floats { wind_at(draughts, @body) } else { still }
   if stride.heading != 0 { @facing = stride.heading }
 
   var dy = next_fall(@body.dy, @is_floating)
@@ -59,14 +76,15 @@ pub fn Climber.advance(edit self, steps: [Step], stride: Stride) {
     @wish_ticks = 0
   }
 
-  dx = @body.dx + (stride.heading * run_speed - @body.dx).clamp(-run_grip, run_grip)
-  @body = @body.moved(steps, dx, dy)
+  wanted = stride.heading * run_speed + @wind.across * wind_speed
+  dx = @body.dx + (wanted - @body.dx).clamp(-run_grip, run_grip) + @wind.across * wind_push
+  @body = @body.moved(steps, dx, @wind.lifted(dy))
 }
 
 // The climber a tick later, which lets a claim speak of her real moves.
-pub spec fn Climber.after(self, steps: [Step], stride: Stride) -> Climber {
+pub spec fn Climber.after(self, steps: [Step], draughts: [Draught], stride: Stride) -> Climber {
   var later = self
-  later.advance(steps, stride)
+  later.advance(steps, draughts, stride)
   later
 }
 

@@ -6,7 +6,7 @@ const ledge: List<Step> = [floor_at(0), Step { left: 0, right: 80 * px, top: 400
 fn standing_on(index: Int, x: Int) -> Climber { Climber { body: resting(ledge, index, x) } }
 
 fn hold(edit climber: Climber, stride: Stride, ticks: Int) {
-  for _ in 0..ticks { climber.advance(ledge, stride) }
+  for _ in 0..ticks { climber.advance(ledge, [], stride) }
 }
 
 test "a jump rises 96.8 pixels, and comes down where it began" {
@@ -23,7 +23,7 @@ test "a jump rises 96.8 pixels, and comes down where it began" {
 test "pressing jump again in the air takes her no higher" {
   var climber = standing_on(0, 400 * px)
   for _ in 0..200 {
-    climber.advance(ledge, Stride { jumps: true })
+    climber.advance(ledge, [], Stride { jumps: true })
     expect climber.body.y <= 9680
   }
 }
@@ -39,7 +39,7 @@ test "floating slows a fall to a pixel a tick" {
 test "a jump counts for a moment after she has run off an edge" {
   late = each(0..12)
   var climber = standing_on(1, 70 * px)
-  while climber.is_standing() { climber.advance(ledge, Stride { heading: 1 }) }
+  while climber.is_standing() { climber.advance(ledge, [], Stride { heading: 1 }) }
   hold(edit climber, Stride {}, late)
   hold(edit climber, Stride { jumps: true }, 1)
   expect (climber.body.dy > 0) == (late < 6)

@@ -1,5 +1,6 @@
 // One drop of water, which falls, runs along what it lands on, and drips off the end.
 import ./body { Body, gravity, is_solid_move }
+import ./draught { Draught, wind_at }
 import ./steps { Step, tower_width }
 
 const fastest_fall = 1100
@@ -7,6 +8,9 @@ const trickle_speed = 150
 
 // A drop clings to the end of a step, so it leaves more slowly than it ran.
 const drip_speed = 30
+
+// A side draught adds this to its speed in each tick.
+const wind_push = 60
 
 // `goes_right` is the way that it takes along a level step. It `is_flung` from a spin until it
 // lands. One that she flung or spilled `is_hers` until it drains or is caught again. `bounces`
@@ -28,28 +32,29 @@ pub fn Drop.is_at_drain(self) -> Bool {
   @is_running() and (@body.x == 0 or @body.x == tower_width - 1)
 }
 
-// Whether one tick could take this drop to `to`. The move is solid, and nothing but a step holds it
-// up. On a step it runs, and in the air it flies on at its own speed.
-pub spec fn Drop.may_move_to(self, steps: [Step], to: Body) -> Bool {
+// Whether one tick could take this drop to `to`. The move is solid, and nothing but a step or an
+// updraught holds it up. On a step it runs, and in the air it flies on as the wind there blows it.
+pub spec fn Drop.may_move_to(self, steps: [Step], draughts: [Draught], to: Body) -> Bool {
   (from, is_running) = (@body, @body.ground is not none)
-  dy = if is_running { -gravity } else { max(from.dy - gravity, -fastest_fall) }
+  wind = wind_at(draughts, from)
+  dy = if is_running { -gravity } else { wind.lifted(max(from.dy - gravity, -fastest_fall)) }
   is_solid_move(steps, from, to)
     and (if to.ground is none { to.y == from.y + dy } else { from.y + dy <= to.y <= from.y })
     and if is_running {
       to.x == max(from.x - trickle_speed, 0) or to.x == min(from.x + trickle_speed, tower_width - 1)
     } else {
-      to.x == (from.x + from.dx).clamp(0, tower_width - 1)
+      to.x == (from.x + from.dx + 60 * wind.across).clamp(0, tower_width - 1)
     }
 }
 
 // It has made such a move, and is hers just if it was before.
-pub spec fn Drop.may_become(self, steps: [Step], later: Drop) -> Bool {
-  @may_move_to(steps, later.body) and later.is_hers == @is_hers
+pub spec fn Drop.may_become(self, steps: [Step], draughts: [Draught], later: Drop) -> Bool {
+  @may_move_to(steps, draughts, later.body) and later.is_hers == @is_hers
 }
 
-pub fn Drop.advance(edit self, steps: [Step]) {
+pub fn Drop.advance(edit self, steps: [Step], draughts: [Draught]) {
   claim is_solid_move(steps, old @body, @body)
-  claim (old self).may_become(steps, self)
+  claim (old self).may_become(steps, draughts, self)
 
   if @body.ground is some(index) {
     @is_flung = false
@@ -61,7 +66,9 @@ pub fn Drop.advance(edit self, steps: [Step]) {
       ran
     }
   } else {
-    @body = @body.moved(steps, @body.dx, max(@body.dy - gravity, -fastest_fall))
+    wind = wind_at(draughts, @body)
+    dy = wind.lifted(max(@body.dy - gravity, -fastest_fall))
+    @body = @body.moved(steps, @body.dx + wind.across * wind_push, dy)
   }
 }
 

@@ -139,7 +139,7 @@ fn Referee.play(edit self, controls: Controls) {
   // A tick begins with her move, and the water's comes after it.
   var climber = copy @game.climber
   floats = controls.stride.floats and not @game.water.umbrella.is_upturned
-  climber.advance(@game.tower.steps, Stride { ..controls.stride, floats })
+  climber.advance(@game.tower.steps, @game.tower.draughts, Stride { ..controls.stride, floats })
   feet = climber.body
   if @game.climber.is_standing() and feet.ground != @game.climber.body.ground {
     showing = @game.water.wetness.marks.filter((_, wetted_at) => @game.now - wetted_at < 14 * 60)
@@ -172,7 +172,7 @@ fn drops_let_go(water: Water, climber: Climber, controls: Controls) -> List<Drop
 // Each is found again by its place. One that isn't there has drained or been caught.
 fn Referee.follow_her_drops(edit self) {
   for edit drop in @her_drops {
-    drop.advance(@game.tower.steps)
+    drop.advance(@game.tower.steps, @game.tower.draughts)
     at = drop.body
     if drop.is_running() { @seen.add(Spot { left: at.x - at.x % tile, top: at.y }) }
   }

@@ -110,7 +110,7 @@ spec fn Game.is_fair_start(self, before: Water, drop: Drop) -> Bool {
 spec fn Game.has_no_stray_drop(self, before: Water) -> Bool {
   every drop in @water.drops {
     any was: Drop {
-      was.may_become(@tower.steps, drop) and @is_fair_start(before, was)
+      was.may_become(@tower.steps, @tower.draughts, drop) and @is_fair_start(before, was)
     }
   }
 }
@@ -118,8 +118,8 @@ spec fn Game.has_no_stray_drop(self, before: Water) -> Bool {
 // Only such drops have wetted anything.
 spec fn Game.has_no_stray_mark(self, before: Water) -> Bool {
   any moving: List<Drop> {
-    @water.has_wetted(before.wetness, @tower.steps, moving, @now)
-      and @water.has_wetted_for_her(before.her_wetness, @tower.steps, moving, @now)
+    @water.has_wetted(before.wetness, @tower.steps, @tower.draughts, moving, @now)
+      and @water.has_wetted_for_her(before.her_wetness, @tower.steps, @tower.draughts, moving, @now)
       and every drop in moving { @is_fair_start(before, drop) }
   }
 }
@@ -129,7 +129,7 @@ spec fn Game.has_no_stray_mark(self, before: Water) -> Bool {
 spec fn Game.has_lost_no_drop(self, before: Water) -> Bool {
   every was in before.drops {
     any drop: Drop {
-      was.may_become(@tower.steps, drop)
+      was.may_become(@tower.steps, @tower.draughts, drop)
         and (@water.drops.has(drop)
           or is_in_drain(drop.body)
           or is_at_umbrella(@climber.body, drop.body))
@@ -149,7 +149,7 @@ pub fn Game.idle(edit self) {
 
   @now += 1
   @water.drip(@tower.leaks, @now)
-  @water.flow(@tower.steps, @now)
+  @water.flow(@tower.steps, @tower.draughts, @now)
   @water.meet_umbrella(@climber.body, @now)
 }
 
@@ -158,7 +158,7 @@ pub fn Game.advance(edit self, controls: Controls) {
   claim is_solid_move(@tower.steps, old @climber.body, @climber.body)
 
   // She has the moves that the tower was checked with, except that a bowl doesn't float.
-  claim @climber == (old @climber).after(@tower.steps, Stride {
+  claim @climber == (old @climber).after(@tower.steps, @tower.draughts, Stride {
     ..controls.stride,
     floats: controls.stride.floats and not old @water.umbrella.is_upturned,
   })
@@ -206,7 +206,7 @@ pub fn Game.advance(edit self, controls: Controls) {
   if not @is_won() { @climb_ticks += 1 }
   floats = controls.stride.floats and not @water.umbrella.is_upturned
   stood_on = @climber.body.ground
-  @climber.advance(@tower.steps, Stride { ..controls.stride, floats })
+  @climber.advance(@tower.steps, @tower.draughts, Stride { ..controls.stride, floats })
   if stood_on is not none and @climber.body.ground != stood_on {
     @take_off = TakeOff { wetness: @water.wetness, tick: @now }
   }

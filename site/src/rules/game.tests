@@ -14,7 +14,7 @@ fn small_game() -> Game {
     floor_at(250 * px),
   ]
   leaks: List<Leak> = [Leak { x: 230 * px, y: 240 * px, period: 5 }]
-  var game = Game(tower.checked(steps, leaks) else panic("it can be climbed"))
+  var game = Game(tower.checked(steps, [], leaks) else panic("it can be climbed"))
   for _ in 0..200 { game.idle() }
   game
 }
@@ -130,12 +130,13 @@ test "towers can be climbed from the ground to the roof, through every storey" {
 
 test "a spin of 18 drops at the take-off shows the next step" {
   set_time_limit(5m)
-  steps = builder.build(each(1..=tower_count)).steps
-  for from in 0..steps.size - 1 { expect spin_wets(steps, from) }
+  tower = builder.build(each(1..=tower_count))
+  for from in 0..tower.roof_index() { expect spin_wets(tower, from) }
 }
 
 // This has no leaks but one that fills the umbrella, so any water on the next step was thrown.
-fn spin_wets(steps: [Step], from: Int) -> Bool {
+fn spin_wets(tower: Tower, from: Int) -> Bool {
+  steps = tower.steps
   climber = Climber {
     body: resting(steps, from, reach.nearest_footing(steps[from], steps[from + 1])),
   }
@@ -144,7 +145,7 @@ fn spin_wets(steps: [Step], from: Int) -> Bool {
   water.turn_umbrella(climber.body)
   for _ in 0..18 {
     water.drip([Leak { x: climber.body.x, y: climber.body.y + 5401, period: 1 }], 0)
-    water.flow(steps, 0)
+    water.flow(steps, tower.draughts, 0)
     water.meet_umbrella(climber.body, 0)
   }
 
@@ -152,7 +153,7 @@ fn spin_wets(steps: [Step], from: Int) -> Bool {
   water.start_spin()
   for now in 0..90 {
     water.spin(climber)
-    water.flow(steps, now)
+    water.flow(steps, tower.draughts, now)
   }
 
   water.wetness.marks.any((spot, _) => spot.top == steps[from + 1].top)

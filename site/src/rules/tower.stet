@@ -1,4 +1,5 @@
 // A tower that can be climbed. The only way to get one is through `checked`.
+import ./draught { Draught }
 import ./reach { can_reach_next, is_in_reach }
 import ./steps { Step, floor_at, tower_width }
 
@@ -8,10 +9,14 @@ pub data Leak { x: Int, y: Int, period: Int, spread: Int = 1 } where period > 0 
 pub fn Leak.is_rain(self) -> Bool { @spread > 1 }
 
 // The steps are in the order that they're climbed, from the ground to the roof.
-pub type Tower { pub readonly steps: List<Step>, pub readonly leaks: List<Leak> }
+pub type Tower {
+  pub readonly steps: List<Step>,
+  pub readonly draughts: List<Draught>,
+  pub readonly leaks: List<Leak>,
+}
   claim @steps.size >= 2 and @steps[0] == floor_at(0)
-  claim every from in 0..@steps.size - 1 { can_reach_next(@steps, from) }
-  claim every from in 0..@steps.size - 1 { is_in_reach(@steps, from, from + 1) }
+  claim every from in 0..@steps.size - 1 { can_reach_next(@steps, @draughts, from) }
+  claim every from in 0..@steps.size - 1 { is_in_reach(@steps, @draughts, from, from + 1) }
   claim has_a_roof(@steps)
 
 // The last step is a floor that's over all the others, so there's no falling off it.
@@ -24,22 +29,28 @@ pub spec fn has_a_roof(steps: [Step]) -> Bool {
 
 // This is none unless there's a floor to start on and a roof to end on, and she can make every jump
 // between them.
-pub fn checked(take steps: List<Step>, take leaks: List<Leak>) -> Tower? {
+pub fn checked(
+  take steps: List<Step>,
+  take draughts: List<Draught>,
+  take leaks: List<Leak>,
+) -> Tower? {
   claim (result is not none)
     == (steps.size >= 2
       and steps[0] == floor_at(0)
       and has_a_roof(steps)
-      and every from in 0..steps.size - 1 { can_reach_next(steps, from) })
-  claim if result is some(tower) { tower.steps == steps and tower.leaks == leaks }
+      and every from in 0..steps.size - 1 { can_reach_next(steps, draughts, from) })
+  claim if result is some(tower) {
+    tower.steps == steps and tower.draughts == draughts and tower.leaks == leaks
+  }
 
   if steps.size < 2 or steps[0] != floor_at(0) { return none }
   roof = steps[steps.size - 1]
   if not roof.is_floor() { return none }
   for from in 0..steps.size - 1 {
-    if steps[from].top >= roof.top or not can_reach_next(steps, from) { return none }
+    if steps[from].top >= roof.top or not can_reach_next(steps, draughts, from) { return none }
   }
 
-  Tower { steps, leaks }
+  Tower { steps, draughts, leaks }
 }
 
 pub fn Tower.roof_index(self) -> Int { @steps.size - 1 }

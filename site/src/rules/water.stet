@@ -1,6 +1,7 @@
 // All the water in the tower: in the air, on the steps and in the umbrella.
 import ./body { Body, is_supported }
 import ./climber { Climber }
+import ./draught { Draught }
 import ./drop { Drop }
 import ./steps { Step, px, tile, tower_width }
 import ./tower { Leak }
@@ -113,6 +114,7 @@ pub spec fn Water.has_wetted(
   self,
   before: Wetness,
   steps: [Step],
+  draughts: [Draught],
   moving: [Drop],
   now: Int,
 ) -> Bool {
@@ -123,7 +125,7 @@ pub spec fn Water.has_wetted(
     } else {
       mark == before.marks.get(spot)
         or (mark == now and any drop: Drop {
-          has_drained(steps, moving, drop) and rests_on(drop.body, spot)
+          has_drained(steps, draughts, moving, drop) and rests_on(drop.body, spot)
         })
     }
   }
@@ -134,6 +136,7 @@ pub spec fn Water.has_wetted_for_her(
   self,
   before: Wetness,
   steps: [Step],
+  draughts: [Draught],
   moving: [Drop],
   now: Int,
 ) -> Bool {
@@ -144,56 +147,63 @@ pub spec fn Water.has_wetted_for_her(
     } else {
       mark == before.marks.get(spot)
         or (mark == now and any drop: Drop {
-          drop.is_hers and has_drained(steps, moving, drop) and rests_on(drop.body, spot)
+          drop.is_hers and has_drained(steps, draughts, moving, drop) and rests_on(drop.body, spot)
         })
     }
   }
 }
 
 // One of these drops has made a solid move to a drain, and become this one.
-spec fn has_drained(steps: [Step], moving: [Drop], drained: Drop) -> Bool {
-  is_in_drain(drained.body) and any was in moving { was.may_become(steps, drained) }
+spec fn has_drained(steps: [Step], draughts: [Draught], moving: [Drop], drained: Drop) -> Bool {
+  is_in_drain(drained.body) and any was in moving { was.may_become(steps, draughts, drained) }
 }
 
-spec fn Water.has_flowed(self, before: [Drop], steps: [Step], moved: [Drop]) -> Bool {
+spec fn Water.has_flowed(
+  self,
+  before: [Drop],
+  steps: [Step],
+  draughts: [Draught],
+  moved: [Drop],
+) -> Bool {
   moved.size == before.size
     and @drops == moved.filter(drop => not is_in_drain(drop.body))
-    and every index, was in before { was.may_become(steps, moved[index]) }
+    and every index, was in before { was.may_become(steps, draughts, moved[index]) }
 }
 
 // Moves every drop on by a tick.
-pub fn Water.flow(edit self, steps: [Step], now: Int) {
+pub fn Water.flow(edit self, steps: [Step], draughts: [Draught], now: Int) {
   proved require @wetness.is_truthful(steps) and @her_wetness.is_truthful(steps)
   claim @is_truthful(steps)
   claim identical(@umbrella, old @umbrella)
-  claim @has_wetted(old @wetness, steps, old @drops, now)
-  claim @has_wetted_for_her(old @her_wetness, steps, old @drops, now)
+  claim @has_wetted(old @wetness, steps, draughts, old @drops, now)
+  claim @has_wetted_for_her(old @her_wetness, steps, draughts, old @drops, now)
 
   // A splash gives a step away too, so a new one is only where a drop has landed.
   claim every splash in @splashes {
     (old @splashes).has(splash) or any drop: Drop {
-      (@drops.has(drop) or has_drained(steps, old @drops, drop)) and splash.is_under(drop.body)
+      (@drops.has(drop) or has_drained(steps, draughts, old @drops, drop))
+        and splash.is_under(drop.body)
     }
   }
 
   // Each drop has made a solid move, and none has gone but by a drain.
   claim every drop in @drops {
-    any was in old @drops { was.may_become(steps, drop) }
+    any was in old @drops { was.may_become(steps, draughts, drop) }
   }
 
   claim every was in old @drops {
     any drop: Drop {
-      was.may_become(steps, drop) and (@drops.has(drop) or is_in_drain(drop.body))
+      was.may_become(steps, draughts, drop) and (@drops.has(drop) or is_in_drain(drop.body))
     }
   }
 
   // They move one for one, so none is doubled, and each that reaches a drain is gone.
-  claim any moved: List<Drop> { @has_flowed(old @drops, steps, moved) }
+  claim any moved: List<Drop> { @has_flowed(old @drops, steps, draughts, moved) }
 
   @splashes.retain(splash => now - splash.tick < splash_ticks)
   for edit drop in @drops {
     was_running = drop.is_running()
-    drop.advance(steps)
+    drop.advance(steps, draughts)
     @wetness.soak(steps, drop.body, now)
     if drop.is_hers { @her_wetness.soak(steps, drop.body, now) }
     if drop.is_running() and not was_running {
@@ -211,7 +221,7 @@ pub fn Water.flow(edit self, steps: [Step], now: Int) {
   // The proof keeps the drops that are about to drain, since they have wetted and splashed too.
   spec moved = @drops
   prove every drop in moved {
-    any was in old @drops { was.may_become(steps, drop) }
+    any was in old @drops { was.may_become(steps, draughts, drop) }
   }
 
   prove every spot: Spot {
@@ -239,9 +249,11 @@ pub fn Water.flow(edit self, steps: [Step], now: Int) {
   before = @drops.size
   @drops.retain(drop => not drop.is_at_drain())
   @drained += before - @drops.size
-  prove every drop in moved { @drops.has(drop) or has_drained(steps, old @drops, drop) }
+  prove every drop in moved {
+    @drops.has(drop) or has_drained(steps, draughts, old @drops, drop)
+  }
 
-  prove @has_flowed(old @drops, steps, moved)
+  prove @has_flowed(old @drops, steps, draughts, moved)
 }
 
 // A drop only gets past a bowl that has no room for it.

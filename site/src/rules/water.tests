@@ -14,7 +14,7 @@ fn after_drips(count: Int, is_upturned: Bool) -> Water {
   if is_upturned { water.turn_umbrella(under_leak.body) }
   for now in 0..count * 10 + 60 {
     if now < count * 10 { water.drip(leaks, now) }
-    water.flow(ground, now)
+    water.flow(ground, [], now)
     water.meet_umbrella(under_leak.body, now)
   }
 
@@ -76,8 +76,8 @@ test "a drop never slips through the umbrella, however she jumps to meet it" {
   water.turn_umbrella(climber.body)
   water.drip([Leak { x: 400 * px, y: 400 * px, period: 1 }], 0)
   for now in 0..120 {
-    climber.advance(ground, Stride { jumps: now == jumps_at })
-    water.flow(ground, now)
+    climber.advance(ground, [], Stride { jumps: now == jumps_at })
+    water.flow(ground, [], now)
     water.meet_umbrella(climber.body, now)
   }
 
@@ -89,7 +89,7 @@ test "none of a spin's drops falls back into the umbrella" {
   water.start_spin()
   for now in 0..90 {
     water.spin(under_leak)
-    water.flow(ground, now)
+    water.flow(ground, [], now)
     water.meet_umbrella(under_leak.body, now)
   }
 
@@ -117,7 +117,7 @@ test "a spin isn't restarted or turned over while it lasts" {
 
 test "water on a floor runs to the walls and drains away" {
   var water = after_drips(6, false)
-  for now in 0..400 { water.flow(ground, now) }
+  for now in 0..400 { water.flow(ground, [], now) }
   expect (water.drops.size, water.drained) == (0, 6)
 }
 
@@ -140,7 +140,7 @@ test "wherever she holds the umbrella, the water drains away once the leaks stop
   if is_upturned { water.turn_umbrella(holder) }
   for now in 0..40 * 60 {
     if now < 5 * 60 { water.drip(tower.leaks, now) }
-    water.flow(tower.steps, now)
+    water.flow(tower.steps, tower.draughts, now)
     water.meet_umbrella(holder, now)
   }
 
@@ -152,12 +152,12 @@ test "a drop that she spills is hers when it bounces, and wets the floor for her
   expect water.her_wetness.marks.is_empty()
   water.turn_umbrella(Body(400 * px, 200 * px))
   for now in 0..60 {
-    water.flow(ground, now)
+    water.flow(ground, [], now)
     water.meet_umbrella(under_leak.body, now)
   }
 
   expect water.drops.map(drop => (drop.bounces, drop.is_hers)) == [(2, true)]
-  for now in 60..500 { water.flow(ground, now) }
+  for now in 60..500 { water.flow(ground, [], now) }
   expect water.drained == 1 and water.her_wetness.marks == water.wetness.marks
 }
 
