@@ -1,10 +1,13 @@
 // Builds a tower from its number. It drafts each storey at random until the pilot can climb one,
 // and then has the whole tower checked.
 import random { Rng }
+import ./draught { Draught }
 import ./reach { can_hop, can_reach_next }
+import ./rides { draughts_for, has_room, leak_place, moves_with_rides, plan_rides }
 import ./steps { Lean, Step, floor_at, px, tile, tower_width }
-import ./storeys { Leap, Storey }
+import ./storeys { Leap, Move, Storey }
 import ./tower { Leak, Tower }
+import ./watering { is_watered, spins_show_the_way }
 
 pub const tower_count = 999
 pub type TowerNumber = Int where 1 <= it <= tower_count
@@ -24,50 +27,64 @@ const leak_height = 220 * px
 const leak_period = 8
 const rain_height = 900 * px
 
+// A storey's floor, its steps and the floor above, with what blows and drips between them.
+data Flight { steps: List<Step>, draughts: List<Draught>, leaks: List<Leak> }
+
 pub fn build(number: TowerNumber) -> Tower {
   var rng = random.new(number)
   var steps: List<Step> = [floor_at(0)]
+  var draughts = List<Draught>()
   var leaks = List<Leak>()
   for storey in Storey.all {
-    flight = climbable_flight(edit rng, storey, steps[steps.size - 1])
-    leaks.append(leaks_over(edit rng, storey, flight))
-    steps.extend(flight[1..])
+    floor = steps.size - 1
+    flight = climbable_flight(edit rng, number, storey, steps[floor])
+    steps.extend(flight.steps[1..])
+    draughts.append(flight.draughts.map(draught => Draught {
+      ..draught,
+      from: floor + draught.from,
+    }))
+
+    leaks.extend(flight.leaks)
   }
 
   roof = steps[steps.size - 1]
   leaks.push(Leak { x: 0, y: roof.top + rain_height, period: 2, spread: tower_width })
-  tower.checked(steps, [], leaks) else panic("one storey is in the way of another")
+  tower.checked(steps, draughts, leaks) else panic("one storey is in the way of another")
 }
 
-// A flight is a storey's floor, its steps and the floor above.
-fn climbable_flight(edit rng: Rng, storey: Storey, floor: Step) -> List<Step> {
+fn climbable_flight(edit rng: Rng, number: TowerNumber, storey: Storey, floor: Step) -> Flight {
+  rides = plan_rides(number)
   for _ in 0..most_drafts {
-    if draft_flight(edit rng, storey, floor) is some(flight) and is_fair(storey, flight) {
-      return flight
-    }
+    moves = moves_with_rides(edit rng, storey, rides, number)
+    steps = draft_flight(edit rng, storey, moves, floor) else continue
+    draughts = draughts_for(moves, steps)
+    if not draughts.all(draught => has_room(draught, steps, draughts)) { continue }
+    if not is_fair(moves, steps, draughts) or not spins_show_the_way(steps, draughts) { continue }
+    leaks = leaks_over(edit rng, moves, steps, draughts)
+    if is_watered(moves, steps, draughts, leaks) { return Flight { steps, draughts, leaks } }
   }
 
   panic("no draft of the storey could be climbed")
 }
 
-// Every jump is in reach, and only a glide makes her give up her water to float.
-fn is_fair(storey: Storey, flight: [Step]) -> Bool {
-  for from, move in storey.moves() {
-    fits = if move.leap() == :glide {
-      can_reach_next(flight, [], from)
+// Every jump is in reach, and only a glide or a ride makes her give up her water to float.
+fn is_fair(moves: [Move], flight: [Step], draughts: [Draught]) -> Bool {
+  for from, move in moves {
+    fits = if move.leap().needs_float() {
+      can_reach_next(flight, draughts, from)
     } else {
-      can_hop(flight, [], from)
+      can_hop(flight, draughts, from)
     }
 
     if not fits { return false }
   }
 
-  can_hop(flight, [], flight.size - 2)
+  can_hop(flight, draughts, flight.size - 2)
 }
 
-fn draft_flight(edit rng: Rng, storey: Storey, floor: Step) -> List<Step>? {
+fn draft_flight(edit rng: Rng, storey: Storey, moves: [Move], floor: Step) -> List<Step>? {
   var flight: List<Step> = [floor]
-  for move in storey.moves() {
+  for move in moves {
     step = try next_step(edit rng, storey, move.leap(), flight)
     flight.push(step)
   }
@@ -108,10 +125,13 @@ fn draft_step(edit rng: Rng, storey: Storey, leap: Leap, last: Step, goes_right:
 
   if left < wall_margin or left + width > tower_width - wall_margin { return none }
 
-  // Stairs lean downhill, so that one leak pours down the whole run of them.
+  // Stairs lean downhill, so that one leak pours down the whole run of them. The step after a
+  // draught leans away from it, or a drop could be blown up and run back in for ever.
   climbs_right = if last.is_floor() { left + width / 2 < tower_width / 2 } else { goes_right }
   downhill: Lean = if climbs_right { :left } else { :right }
-  Step { left, right: left + width, top, lean: if leap == :stair { downhill } else { :level } }
+  onward: Lean = if climbs_right { :right } else { :left }
+  lean = if leap == :stair { downhill } else if leap.is_ride() { onward } else { :level }
+  Step { left, right: left + width, top, lean }
 }
 
 // A length from `least` to `most` pixels.
@@ -130,23 +150,29 @@ fn is_in_the_way(step: Step, earlier: [Step]) -> Bool {
   false
 }
 
-fn leaks_over(edit rng: Rng, storey: Storey, flight: [Step]) -> List<Leak> {
+fn leaks_over(edit rng: Rng, moves: [Move], flight: [Step], draughts: [Draught]) -> List<Leak> {
   var leaks = List<Leak>()
-  for index, move in storey.moves() {
+  for from, move in moves {
     if move is not :wet(_) { continue }
-    step = flight[index + 1]
-    x = match step.lean {
-      :left => step.right - 20 * px
-      :right => step.left + 20 * px
-      :level => step.middle() + rng.between(-12, 12) * px
+    (x, y) = match draughts.first_where(draught => draught.from == from) {
+      some(draught) => leak_place(draught, flight)
+      none => place_over(edit rng, flight[from + 1], flight)
     }
 
-    // A leak hangs below whatever is overhead, or that would take its water.
-    overhead =
-      flight.filter(other => other.top > step.top and other.spans(x)).map(other => other.top)
-    y = min(step.top + leak_height, (overhead.min() else panic("there's a floor above")) - 12 * px)
     leaks.push(Leak { x, y, period: leak_period + rng.below(3) })
   }
 
   leaks
+}
+
+fn place_over(edit rng: Rng, step: Step, flight: [Step]) -> (Int, Int) {
+  x = match step.lean {
+    :left => step.right - 20 * px
+    :right => step.left + 20 * px
+    :level => step.middle() + rng.between(-12, 12) * px
+  }
+
+  // A leak hangs below whatever is overhead, or that would take its water.
+  overhead = flight.filter(other => other.top > step.top and other.spans(x)).map(other => other.top)
+  (x, min(step.top + leak_height, (overhead.min() else panic("there's a floor above")) - 12 * px))
 }

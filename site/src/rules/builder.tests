@@ -13,6 +13,7 @@ test "every tower that the page offers can be built, and only goes up" {
 
 test "a number always gives the same tower, and the next number gives another" {
   expect build(7).steps == build(7).steps and build(7).leaks == build(7).leaks
+  expect build(7).draughts == build(7).draughts
   expect build(7).steps != build(8).steps
 }
 

@@ -24,22 +24,27 @@ fn stars_of_climb(number: builder.TowerNumber) -> List<Int> {
   stars(game)
 }
 
-// A stray drop gets there just before her on step 20 of tower 1, and steps 10 and 27 of tower 2.
+// A stray drop gets there just before her on step 20 of tower 1, and step 10 of tower 2.
 test "every blind jump of a climb gets its star" {
   set_time_limit(2m)
   expect stars_of_climb(1)
     == [10, 12, 13, 15, 20, 24, 27, 28, 29, 30, 32, 33, 34, 37, 38, 39, 41, 42, 43, 44]
   expect stars_of_climb(2)
-    == [10, 12, 13, 15, 20, 22, 24, 27, 28, 29, 30, 32, 33, 34, 37, 38, 39, 41, 43, 44]
+    == [10, 12, 13, 15, 20, 22, 24, 27, 29, 30, 32, 33, 34, 37, 38, 39, 41, 42, 43, 44]
+  expect stars_of_climb(3)
+    == [10, 12, 13, 15, 20, 22, 24, 28, 29, 30, 32, 33, 34, 37, 39, 41, 42, 43, 44]
+  expect stars_of_climb(4)
+    == [10, 12, 13, 15, 20, 22, 24, 27, 28, 29, 30, 32, 33, 37, 38, 39, 41, 42, 43, 44]
+}
 
-  (third, fourth) = (stars_of_climb(3), stars_of_climb(4))
-  expect (third.size, fourth.size) == (21, 18)
-  expect [10, 12, 13, 15, 22, 24, 27, 28, 29, 30, 32, 33, 34, 37, 38, 39, 41, 42, 43, 44].all(
-    step => third.has(step)
-  )
-  expect [12, 13, 15, 22, 24, 30, 32, 33, 34, 37, 38, 39, 41, 42, 43, 44].all(
-    step => fourth.has(step)
-  )
+// The sums of its steps, leaks and drops were taken before there were any draughts.
+test "tower 1 is as it always was" {
+  var game = after_head_start(1)
+  climb_to(edit game, 45)
+  expect (game.climb_ticks, stars(game).size, game.tower.draughts.size) == (3157, 20, 0)
+  expect game.tower.steps.sum(step => step.left + 3 * step.right + 7 * step.top) == 42_578_000
+  expect game.tower.leaks.sum(leak => leak.x + 3 * leak.y + leak.period) == 6_087_234
+  expect game.water.drops.sum(drop => drop.body.x + 3 * drop.body.y) == 301_462_015
 }
 
 fn is_dry(game: Game, step: Int) -> Bool {

@@ -145,7 +145,7 @@ fn spin_wets(tower: Tower, from: Int) -> Bool {
   water.turn_umbrella(climber.body)
   for _ in 0..18 {
     water.drip([Leak { x: climber.body.x, y: climber.body.y + 5401, period: 1 }], 0)
-    water.flow(steps, tower.draughts, 0)
+    water.flow(steps, [], 0)
     water.meet_umbrella(climber.body, 0)
   }
 

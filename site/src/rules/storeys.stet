@@ -5,18 +5,28 @@ pub table Leap | least_gap: Int | most_gap: Int | least_rise: Int | most_rise: I
   stair        | 0              | 0             | 32              | 40
   hop          | 32             | 72            | 40              | 68
   glide        | 152            | 192           | 12              | 36
+  ride_up      | 72             | 80            | 120             | 136
+  ride_across  | 192            | 192           | 66              | 70
 }
 
-// Each storey has narrower steps than the last, in pixels, and fewer leaks for its size.
-pub table Storey | title: Str         | narrowest: Int | widest: Int {
-  cistern        | "The Cistern"      | 88             | 112
-  gutters        | "The Gutters"      | 80             | 104
-  gallery        | "The Long Gallery" | 80             | 104
-  loft           | "The Drying Loft"  | 64             | 88
-  belfry         | "The Belfry"       | 56             | 72
+// A ride is out of her reach without its draught. None is wider than a phone shows from its
+// take-off, even while she faces away.
+pub fn Leap.is_ride(self) -> Bool { self is :ride_up | :ride_across }
+
+pub fn Leap.needs_float(self) -> Bool { self == :glide or @is_ride() }
+
+// Each storey has narrower steps than the last, in pixels, and fewer leaks for its size. Its first
+// `fixed_moves` are never made into rides, since they lead to its first wet step or the first
+// glide.
+pub table Storey | title: Str         | narrowest: Int | widest: Int | fixed_moves: Int {
+  cistern        | "The Cistern"      | 88             | 112         | 7
+  gutters        | "The Gutters"      | 80             | 104         | 1
+  gallery        | "The Long Gallery" | 80             | 104         | 3
+  loft           | "The Drying Loft"  | 64             | 88          | 1
+  belfry         | "The Belfry"       | 56             | 72          | 1
 }
 
-// How a step is reached, and whether a leak hangs over it.
+// How a step is reached, and whether a leak hangs over it, or over the draught that leads to it.
 pub type Move = wet(Leap) | dry(Leap)
 
 pub fn Move.leap(self) -> Leap {

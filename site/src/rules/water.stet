@@ -391,7 +391,7 @@ pub fn Water.spin(edit self, climber: Climber) {
 
 // The first drop goes the way that she's facing. None rises higher than she can jump, or a step
 // overhead could take water that was meant for the gap.
-fn thrown_drop(climber: Climber, place: Int) -> Drop {
+pub fn thrown_drop(climber: Climber, place: Int) -> Drop {
   rank = throw_order[place / 2]
   range = rank * throw_spacing + throw_spacing / 2
   side = if place % 2 == 0 { climber.facing } else { -climber.facing }
