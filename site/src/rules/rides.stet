@@ -5,6 +5,7 @@ import ./steps { Step, px }
 import ./storeys { Leap, Move, Storey }
 
 const most_draughts = 6
+const first_dry_tower = 6
 
 // A draught begins this far over its take-off, so what drips off that step stays out of it.
 const clearance_below = 8 * px
@@ -23,7 +24,7 @@ table leap_for(kind: Kind) -> Leap {
   :side => :ride_across
 }
 
-pub data Ride { storey: Storey, kind: Kind }
+pub data Ride { storey: Storey, kind: Kind, is_dry: Bool = false }
 
 // A storey gets one of each kind at most, so no drop is passed from one updraught to another.
 pub fn plan_rides(number: Int) -> List<Ride> {
@@ -41,6 +42,19 @@ pub fn plan_rides(number: Int) -> List<Ride> {
     for storey in rng.sample(Storey.all[1..], how_many) { rides.push(Ride { storey, kind }) }
   }
 
+  if number < first_dry_tower { return rides }
+
+  // Up to half are dry. Two of those seldom fit in one storey, and the Gallery's glides would cut
+  // her off from its leaks.
+  rng.shuffle(edit rides)
+  var dry_storeys = Set<Storey>()
+  for edit ride in rides {
+    if ride.storey == :gallery or dry_storeys.has(ride.storey) { continue }
+    ride.is_dry = true
+    dry_storeys.add(ride.storey)
+    if dry_storeys.size == count / 2 { break }
+  }
+
   rides
 }
 
@@ -53,7 +67,8 @@ pub fn moves_with_rides(edit rng: Rng, storey: Storey, rides: [Ride], number: In
     .filter(index => index >= storey.fixed_moves and index % 2 == number % 2)
   for ride in rides {
     if ride.storey != storey { continue }
-    moves[free.remove(rng.below(free.size))] = :wet(leap_for(ride.kind))
+    leap = leap_for(ride.kind)
+    moves[free.remove(rng.below(free.size))] = if ride.is_dry { :dry(leap) } else { :wet(leap) }
   }
 
   moves
