@@ -30,6 +30,8 @@ towers, and `?tower=12` links to one.
 - The umbrella holds 36 drops. It can't float while it's a bowl, and turning it back spills it. A
   spin that empties it turns it back too, even in mid-air.
 - A drop that isn't caught bounces off the umbrella, three times at most, and then slips past it.
+  One that an updraught has lifted also slips past once it has been in the air for 1.5 seconds, so
+  that no flight lasts over 5.
 - A step stays wet for 14 seconds after the last drop has run over it.
 - She and the drops pass through steps from below. Each of the five storeys has a floor from wall to
   wall, so a fall costs one storey at most.

@@ -14,13 +14,16 @@ const wind_push = 60
 
 // `goes_right` is the way that it takes along a level step. It `is_flung` from a spin until it
 // lands. One that she flung or spilled `is_hers` until it drains or is caught again. `bounces`
-// counts the times that the umbrella has shed it.
+// counts the times that the umbrella has shed it. `air_ticks` and `was_lifted` are about its flight
+// since it last ran on a step.
 pub data Drop {
   body: Body,
   goes_right: Bool,
   is_flung: Bool = false,
   is_hers: Bool = false,
   bounces: Int = 0,
+  air_ticks: Int = 0,
+  was_lifted: Bool = false,
 }
 
 pub fn Drop.is_running(self) -> Bool { @body.ground is not none }
@@ -58,6 +61,8 @@ pub fn Drop.advance(edit self, steps: [Step], draughts: [Draught]) {
 
   if @body.ground is some(index) {
     @is_flung = false
+    @air_ticks = 0
+    @was_lifted = false
     way = @way_along(steps[index])
     ran = @body.moved(steps, way * trickle_speed, -gravity)
     @body = if ran.ground is none {
@@ -67,6 +72,8 @@ pub fn Drop.advance(edit self, steps: [Step], draughts: [Draught]) {
     }
   } else {
     wind = wind_at(draughts, @body)
+    @air_ticks += 1
+    if wind.lifts { @was_lifted = true }
     dy = wind.lifted(max(@body.dy - gravity, -fastest_fall))
     @body = @body.moved(steps, @body.dx + wind.across * wind_push, dy)
   }

@@ -192,3 +192,17 @@ test "water doesn't pile up on her umbrella while she waits beside the first ste
   stand(edit game, 30 * 60)
   expect game.water.drops.size < settled + 50
 }
+
+test "in five minutes of tower 999, no drop is in the air for over 5 seconds and none piles up" {
+  set_time_limit(5m)
+  var game = Game(builder.build(999)), after_a_minute = 0, longest = 0
+  for tick in 1..=5 * 60 * 60 {
+    game.advance(Controls {})
+    for drop in game.water.drops { longest = max(longest, drop.air_ticks) }
+    if tick == 60 * 60 { after_a_minute = game.water.drops.size }
+  }
+
+  // The rain alone takes over 90 ticks to fall.
+  expect 90 < longest <= 300
+  expect (game.water.drops.size - after_a_minute).abs() * 10 <= after_a_minute
+}

@@ -18,6 +18,10 @@ const rim_depth = 21 * px
 // bounces it slips past, or the water would pile up for as long as she stood there.
 const most_bounces = 3
 
+// Each bounce could send a drop through an updraught again. So one that has been lifted slips past
+// after this long in the air, which leaves it time to land within 5 seconds.
+const last_bounce_ticks = 90
+
 // A spin throws a row of drops each way, this many pixels apart, which is less than the narrowest
 // step. They leave in an order that spreads out even a few of them.
 const throw_spacing = 33
@@ -307,7 +311,8 @@ pub fn Water.meet_umbrella(edit self, holder: Body, now: Int) {
       continue
     }
 
-    if drop.bounces < most_bounces {
+    if drop.bounces < most_bounces
+        and not (drop.was_lifted and drop.air_ticks > last_bounce_ticks) {
       @splashes.push(splash)
       @drops[index] = shed(drop, holder, now)
     }
@@ -343,7 +348,7 @@ fn shed(drop: Drop, holder: Body, now: Int) -> Drop {
   goes_right = if offset.abs() < 8 * px { drop.goes_right } else { offset > 0 }
   speed = 150 + scatter(now) % 50
   body = Body(drop.body.x, drop.body.y, dx: if goes_right { speed } else { -speed }, dy: 340)
-  Drop { body, goes_right, is_hers: drop.is_hers, bounces: drop.bounces + 1 }
+  Drop { ..drop, body, goes_right, bounces: drop.bounces + 1 }
 }
 
 // Whatever the umbrella held falls straight down past her.

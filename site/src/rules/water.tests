@@ -1,7 +1,9 @@
+import random { Rng }
 import ./body { resting }
 import ./builder { TowerNumber }
 import ./climber { Stride }
 import ./steps { floor_at }
+import ./tower { Tower }
 import ./umbrella { capacity }
 
 const ground: List<Step> = [floor_at(0)]
@@ -164,4 +166,72 @@ test "a drop that she spills is hers when it bounces, and wets the floor for her
 test "a leak's drop that bounces off the umbrella isn't hers" {
   water = after_drips(4, false)
   expect water.wetness.marks.size > 0 and water.her_wetness.marks.is_empty()
+}
+
+// Follows one drop to its drain, and returns the longest that it was in the air. With an
+// `eagerness` over 0, an umbrella that can be anywhere at once keeps getting under it, as she never
+// could.
+fn longest_flight(tower: Tower, body: Body, eagerness: F64, edit rng: Rng) -> Int {
+  var water = Water { ..Water(), drops: [Drop { body, goes_right: rng.chance(0.5) }], leaked: 1 }
+  var flight = 0, longest = 0
+  for now in 0..60 * 60 {
+    water.flow(tower.steps, tower.draughts, now)
+    drop = copy water.drops.first() else return longest
+    flight = if drop.is_running() { 0 } else { flight + 1 }
+    longest = max(longest, flight)
+    if rng.chance(eagerness) {
+      holder = Body(drop.body.x + rng.between(-20, 20) * px, drop.body.y - rim_height)
+      water.meet_umbrella(holder, now)
+    }
+  }
+
+  panic("it never drained")
+}
+
+// A place in the draught, beside it, or anywhere over it in the same storey.
+fn place_near(tower: Tower, draught: Draught, edit rng: Rng) -> (Int, Int) {
+  floor_above = tower.steps.first_where(step => step.is_floor() and step.top > draught.top)
+    else panic("it's within a storey")
+  highest = if rng.chance(0.5) { draught.top } else { floor_above.top - 1 }
+  (
+    rng.between(draught.left - 60 * px, draught.right + 60 * px),
+    rng.between(draught.bottom, highest),
+  )
+}
+
+test "no drop that comes near a draught is in the air for over 5 seconds, and each one drains" {
+  set_time_limit(5m)
+  number = each(2..=builder.tower_count)
+  tower = builder.build(number)
+  var rng = random.new(number)
+  for draught in tower.draughts {
+    for eagerness in [0.0, 0.0, 0.02, 0.05, 0.05, 0.1] {
+      (x, y) = place_near(tower, draught, edit rng)
+      body = Body(x, y, dx: if rng.chance(0.5) { 0 } else { rng.between(-300, 300) })
+      expect longest_flight(tower, body, eagerness, edit rng) <= 300
+    }
+  }
+}
+
+test "a drop that an updraught has lifted stops bouncing after 90 ticks in the air, but is caught" {
+  (was_lifted, air_ticks, is_upturned) = (each(false, true), each(90, 91), each(false, true))
+  drop = Drop { body: Body(400 * px, 54 * px, dy: -100), goes_right: true, was_lifted, air_ticks }
+  var water = Water { ..Water(), drops: [drop], leaked: 1 }
+  if is_upturned { water.turn_umbrella(under_leak.body) }
+  water.meet_umbrella(under_leak.body, 0)
+  bounces = if was_lifted and air_ticks == 91 { 0 } else { 1 }
+  expect water.drops.map(left => left.bounces) == (if is_upturned { [] } else { [bounces] })
+}
+
+test "a drop that lands on a step near a draught drains, and doesn't go round for ever" {
+  set_time_limit(5m)
+  tower = builder.build(each(2..=builder.tower_count))
+  var rng = random.new(0)
+  for draught in tower.draughts {
+    for step in tower.steps[draught.from..min(draught.from + 4, tower.steps.size)] {
+      for x in [step.left, step.right - 1] {
+        expect longest_flight(tower, Body(x, step.top), 0.0, edit rng) <= 300
+      }
+    }
+  }
 }
