@@ -123,3 +123,13 @@ test "a key that's still held as the menu opens or closes does nothing more" {
   tab.key_up(key)
   expect tab.is_visible("Keep climbing") == ends_paused
 }
+
+test "the pause menu explains both kinds of draught, and leaves its main button in view on a phone" {
+  tab = begin()
+  tab.resize(800, 360)
+  tab.click("Pause")
+  expect tab.has_text(css(".draughts"), "Drops rise in an updraught, and slant in a side draught.")
+  expect tab.has_text(css(".draughts"), "jump in with the umbrella open, keep holding, and steer.")
+  (menu, button) = (tab.bounding_box(css(".pause")), tab.bounding_box("Keep climbing"))
+  expect button.y + button.height <= menu.y + menu.height
+}

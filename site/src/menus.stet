@@ -41,6 +41,11 @@ pub view PauseMenu() {
       <button class="primary" autofocus on.click={session.climb()}>"Keep climbing"</button>
       <button on.click={session.start(session.number)}>"Start again"</button>
     </div>
+    <p class="muted draughts">
+      "From tower 2 there are draughts. Drops rise in an updraught, and slant in a side draught. "
+      "To ride either, jump in with the umbrella open, keep holding, and steer. Where no water "
+      "passes, a spin will find them."
+    </p>
     <form class="row" on.submit={if @wanted is some(number) { session.start(number) }}>
       <label>
         "Another tower, from 1 to {tower_count}"

@@ -1,4 +1,5 @@
 // Chooses what to tell the player, so that each move is taught where it's first needed.
+import ./draught { Kind }
 import ./game { Game, ticks_in_a_second }
 import ./storeys { Storey }
 import ./umbrella { drops_in_a_spin }
@@ -13,6 +14,9 @@ pub table Hint     | text: Str {
   nothing_to_throw | "There's nothing to throw. Turn the umbrella over, and catch some drips."
   turn_back        | "A wide gap. Turn the umbrella back first, or it won't float."
   float            | "A wide gap. Jump, and keep holding to float across."
+  open_up          | "A draught. Turn the umbrella back first, or it won't carry you."
+  ride_up          | "Rising drops show an updraught. Jump in, keep holding, and steer."
+  ride_across      | "Slanting drops show a side draught. Jump in, keep holding, and steer with it."
 }
 
 pub fn hint_for(game: Game) -> Hint? {
@@ -21,6 +25,11 @@ pub fn hint_for(game: Game) -> Hint? {
   if game.is_won() { return none }
   if is_before_first_glide(game) {
     return if umbrella.is_upturned { :turn_back } else { :float }
+  }
+
+  if draught_to_teach(game) is some(kind) {
+    if umbrella.is_upturned { return :open_up }
+    return if kind == :up { :ride_up } else { :ride_across }
   }
 
   if umbrella.is_upturned {
@@ -36,6 +45,12 @@ pub fn hint_for(game: Game) -> Hint? {
   if game.last_step == 0 { return :jump }
   if game.storey() == :gutters and is_learning_to_spin { return :turn_over }
   none
+}
+
+// Towers 2 and 3 have just one draught each, and teach it at its take-off. No other is spoken of.
+fn draught_to_teach(game: Game) -> Kind? {
+  [draught] = game.tower.draughts else return none
+  if game.last_step == draught.from { draught.kind } else { none }
 }
 
 fn is_before_first_glide(game: Game) -> Bool {

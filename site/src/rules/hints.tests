@@ -37,3 +37,28 @@ test "a spin with no water is explained for two seconds" {
   stand(edit game, 1)
   expect hint_for(game) == :jump
 }
+
+test "towers 2 and 3 say how to ride at the take-off, and that a bowl won't do" {
+  (number, hint) = each((2, Hint.ride_up), (3, Hint.ride_across))
+  var game = Game(builder.build(number))
+  from = game.tower.draughts[0].from
+  climb_to(edit game, from - 1)
+  expect hint_for(game) is none
+  climb_to(edit game, from)
+  expect hint_for(game) == hint
+  game.advance(Controls { turns: true })
+  expect hint_for(game) == :open_up
+  game.advance(Controls { turns: true })
+  climb_to(edit game, from + 1)
+  expect hint_for(game) is none
+}
+
+test "in a later tower, the hint on each step is the one that tower 1 has there" {
+  set_time_limit(3m)
+  var game = Game(builder.build(each(4, 5, 6, 7, 12, 999))), first = Game(builder.build(1))
+  for step in 1..45 {
+    climb_to(edit game, step)
+    climb_to(edit first, step)
+    expect hint_for(game) == hint_for(first)
+  }
+}
