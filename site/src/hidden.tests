@@ -2,8 +2,10 @@
 import test_tabs { BrowserTab, TestColor, css, role }
 import ./playing { Player, begin, brightness, is_coat }
 import ./rules/autopilot { tower_of }
+import ./rules/draught { Draught, still }
 import ./rules/game { Game, Point }
 import ./rules/steps { Step, px, tile }
+import ./rules/watering { dry_draughts }
 import ./rules/wetness { Spot }
 
 with test_tabs
@@ -239,4 +241,86 @@ test "a dry step stays dark in every frame as she jumps, falls, floats and spins
   expect player.game.climber.body.dy == -1100
   while not player.game.climber.is_standing() { expect watch_frame(edit player, ["left"]).has(12) }
   expect player.game.last_step == 10
+}
+
+// Places all over a draught, along its edges and just outside them.
+fn across_draught(draught: Draught) -> List<Point> {
+  xs = [draught.left - 6 * px, draught.left, (draught.left + draught.right) / 2, draught.right]
+  ys = [draught.bottom, (draught.bottom + draught.top) / 2, draught.top, draught.top + 6 * px]
+  xs.flat_map(x => ys.map(y => Point { x, y }))
+}
+
+// Whether her scarf shows downwind of her, or up behind her head, where it never hangs by itself.
+fn Picture.is_scarf_streaming(self, draught: Draught) -> Bool {
+  (across, up) = match draught.kind {
+    :up => (-draught.way * 13, 42)
+    :side => (draught.way * 26, 21)
+  }
+
+  for x in -6..=6 by 2 {
+    for y in -4..=4 by 2 {
+      color = @color_at(@feet().x + (across + x) * px, @feet().y + (up + y) * px)
+      if color.r > 180 and color.g < 110 { return true }
+    }
+  }
+
+  false
+}
+
+// She walks to the take-off, and waits there for the camera and for any sparks to settle.
+fn stand_at_take_off(edit player: Player, draught: Draught) {
+  player.climb_to(draught.from)
+  while not player.keys_for_next_step().has("space") {
+    player.show_frame(player.keys_for_next_step())
+  }
+
+  player.tab.resize(1000, 560)
+  player.stand(50)
+}
+
+// The draught's air has to stay dark all through the ride, and her scarf has to show the wind.
+fn watch_ride(edit player: Player, draught: Draught) {
+  expect not Picture.of(player).is_scarf_streaming(draught)
+  var frames_carried = 0, frames_streaming = 0
+  while player.game.last_step == draught.from {
+    player.show_frame(player.keys_for_next_step())
+    picture = Picture.of(player)
+    _ = picture.expect_dark(across_draught(draught))
+    if player.game.climber.wind == still { continue }
+    frames_carried += 1
+    if picture.is_scarf_streaming(draught) { frames_streaming += 1 }
+  }
+
+  // It takes a few frames to swing round.
+  expect player.game.last_step == draught.from + 1
+  expect frames_streaming >= max(frames_carried - 3, 3)
+}
+
+test "in tower 2 a hint says how to ride, and only the drops and her scarf show the updraught" {
+  set_time_limit(10m)
+  tab = begin(address: "/?tower=2")
+  var player = Player.in_tower(tab, 2)
+  draught = tower_of(player.game).draughts[0]
+  stand_at_take_off(edit player, draught)
+  expect tab.is_visible("Rising drops show an updraught. Jump in, keep holding, and steer.")
+  picture = Picture.of(player)
+  expect picture.expect_dark(across_draught(draught)) >= 3
+  rising = player.game.water.drops.map(drop => drop.body).filter(at => at.dy == 400)
+  expect rising.any(at => draught.holds(at.x, at.y))
+  for at in rising {
+    expect brightness(picture.color_at(at.x - at.dx, at.y - at.dy)) > 300
+  }
+
+  watch_ride(edit player, draught)
+}
+
+test "tower 6's dry draught is the same dark as the air around it, and no hint speaks of it" {
+  set_time_limit(10m)
+  tab = begin(address: "/?tower=6")
+  var player = Player.in_tower(tab, 6)
+  draught = dry_draughts(tower_of(player.game))[0]
+  stand_at_take_off(edit player, draught)
+  expect tab.count(css(".hint")) == 0
+  expect Picture.of(player).expect_dark(across_draught(draught)) >= 14
+  watch_ride(edit player, draught)
 }

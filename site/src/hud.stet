@@ -18,10 +18,10 @@ expect [0, 59, 60, 3599, 3600, 216_000].map(clock_text)
   == ["0:00", "0:00", "0:01", "0:59", "1:00", "60:00"]
 
 table button_for(hint: Hint) -> Button? {
-  :jump or :float or :ride_up or :ride_across                               => :jump
+  :jump or :float or :ride_up or :ride_across => :jump
   :turn_over or :turn_back or :open_up or :nothing_to_throw => :turn
-  :spin                                         => :spin
-  :fill                                         => none
+  :spin                                       => :spin
+  :fill                                       => none
 }
 
 pub view Hud() {

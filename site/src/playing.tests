@@ -17,8 +17,8 @@ pub fn open_tower(address: Str = "/") -> BrowserTab {
   tab
 }
 
-pub fn begin() -> BrowserTab {
-  tab = open_tower()
+pub fn begin(address: Str = "/") -> BrowserTab {
+  tab = open_tower(address)
   tab.click("Begin the climb")
   tab
 }
@@ -51,7 +51,7 @@ pub fn climb_to(tab: BrowserTab, step: Int) -> Game {
   player.game
 }
 
-// Plays tower 1 on a page that has just begun, and plays the same ticks by the rules in `game`.
+// Plays a tower on a page that has just begun, and plays the same ticks by the rules in `game`.
 pub type Player {
   pub readonly tab: BrowserTab,
   pub readonly game: Game,
@@ -62,12 +62,18 @@ pub type Player {
   frames_behind: Int = 0,
 }
 
-pub fn Player.new(tab: BrowserTab) -> Player {
-  var player = Player { tab, game: Game(builder.build(1)) }
+// She's at the foot of the tower that the page has open, and has done nothing yet.
+pub fn Player.in_tower(tab: BrowserTab, number: builder.TowerNumber) -> Player {
+  var player = Player { tab, game: Game(builder.build(number)) }
 
   // The water has had its head start, and 200 ms on the title. Its timing decides where the
   // drops go that bounce off her umbrella.
   for _ in 0..240 + 12 { player.game.idle() }
+  player
+}
+
+pub fn Player.new(tab: BrowserTab) -> Player {
+  var player = Player.in_tower(tab, 1)
 
   // She first fills the umbrella at the foot of the stairs, walks off, spins once and spills the
   // rest.

@@ -1,6 +1,7 @@
 // Turns what happens into notes. Each step has a pitch, so the drips play the staircase.
 import ./paint/brush { noise }
 import ./paint/camera { pixels }
+import ./rules/climber { jump_speed }
 import ./rules/game { Game }
 import ./rules/water { Splash }
 
@@ -52,11 +53,12 @@ pub fn notes_for_tick(before: Before, game: Game) -> List<Note> {
     notes.push(Note { hertz: 240.0, volume: 0.12, seconds: 0.12, bend: 0.5 })
   }
 
-  if dy > 0 and before.dy <= 0 {
+  // An updraught turns her round in the air too, which is neither a jump nor a landing.
+  if dy >= jump_speed and before.dy <= 0 {
     notes.push(Note { hertz: 220.0, volume: 0.08, seconds: 0.14, bend: 1.8 })
   }
 
-  if dy == 0 and before.dy < 0 {
+  if game.climber.is_standing() and before.dy < 0 {
     notes.push(Note { hertz: 150.0, volume: 0.14, seconds: 0.09, bend: 0.6 })
   }
 

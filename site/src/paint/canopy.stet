@@ -13,7 +13,7 @@ const dome_height = 17.0
 pub fn paint_umbrella(pen: Pen, umbrella: Umbrella, facing: Int, pose: Pose, seconds: F64) {
   radius = pixels(rim_radius) + 3.0 * pose.billow
   rim = pixels(rim_height) + 1.0 - 6.0 * pose.flip
-  dome = (dome_height + 3.0 * pose.billow) * pose.flip
+  dome = (dome_height + 3.0 * pose.billow + 7.0 * pose.lifted) * pose.flip
   hand = 8.0 * F64(facing) * pose.twirl.cos()
   pen.begin_path()
   add_line(pen, hand, 19.0, 0.0, rim + dome + 3.5 * max(pose.flip, 0.0))

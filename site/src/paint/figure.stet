@@ -1,6 +1,7 @@
 // Paints the climber in her yellow raincoat. Her feet are at the origin, and she faces right.
 import browser
 import math { pi }
+import ../rules/draught { still }
 import ../rules/sight { Sight }
 import ./brush { Pen, add_line, fill_oval, glow, stroke_with }
 import ./camera { drawn_at, easing, mix, pixels }
@@ -17,6 +18,9 @@ pub data Pose {
   // This is 1 when the umbrella is the right way up, and -1 when it's a bowl.
   flip: F64 = 1.0,
   billow: F64 = 0.0,
+  // How much a draught has hold of her: from -1 to 1 across, and from 0 to 1 upward.
+  blown: F64 = 0.0,
+  lifted: F64 = 0.0,
   squash: F64 = 0.0,
   gait: F64 = 0.0,
   twirl: F64 = 0.0,
@@ -26,7 +30,10 @@ pub data Pose {
 pub fn Pose.advance(edit self, sight: Sight, seconds: F64) {
   (climber, umbrella) = (sight.climber, sight.water.umbrella)
   @flip = mix(@flip, if umbrella.is_upturned { -1.0 } else { 1.0 }, easing(16.0, seconds))
-  @billow = mix(@billow, if climber.is_floating { 1.0 } else { 0.0 }, easing(12.0, seconds))
+  is_billowing = climber.is_floating or climber.wind != still
+  @billow = mix(@billow, if is_billowing { 1.0 } else { 0.0 }, easing(12.0, seconds))
+  @blown = mix(@blown, F64(climber.wind.across), easing(18.0, seconds))
+  @lifted = mix(@lifted, if climber.wind.lifts { 1.0 } else { 0.0 }, easing(18.0, seconds))
   has_landed = climber.is_standing() and not @was_standing
   @squash = if has_landed { 1.0 } else { mix(@squash, 0.0, easing(13.0, seconds)) }
   @was_standing = climber.is_standing()
@@ -47,7 +54,8 @@ pub fn paint_climber(pen: Pen, sight: Sight, pose: Pose, lag: F64, seconds: F64)
   pen.save()
   pen.translate(x, y)
   pen.scale(1.0 + 0.14 * pose.squash, 1.0 - 0.14 * pose.squash)
-  pen.rotate(-0.025 * speed + 0.07 * pose.billow * (seconds * 5.0).sin_full_range())
+  sway = 0.07 * pose.billow * (seconds * 5.0).sin_full_range()
+  pen.rotate(-0.025 * speed - 0.16 * pose.blown + sway)
   paint_umbrella(pen, sight.water.umbrella, climber.facing, pose, seconds)
 
   // As she turns she narrows, but never to nothing.
@@ -61,7 +69,8 @@ pub fn paint_climber(pen: Pen, sight: Sight, pose: Pose, lag: F64, seconds: F64)
 
   paint_leg(pen, -2.2, -swing)
   paint_leg(pen, 2.2, swing)
-  paint_scarf(pen, speed.abs() + 2.0 * pose.billow, seconds)
+  gust = (pose.blown * F64(climber.facing), pose.lifted)
+  paint_scarf(pen, speed.abs() + 2.0 * pose.billow, gust, seconds)
   paint_coat(pen, 9.0 + 2.5 * pose.billow + (if pose.twirl > 0.0 { 3.5 } else { 0.0 }))
   paint_head(pen, seconds)
   pen.restore()
@@ -79,15 +88,18 @@ fn paint_leg(pen: Pen, hip: F64, swing: F64) {
   stroke_with(pen, red, 3.6)
 }
 
-fn paint_scarf(pen: Pen, wind: F64, seconds: F64) {
+// It trails behind her, unless a draught streams it out `ahead` of her or `up` past her head.
+fn paint_scarf(pen: Pen, wind: F64, gust: (F64, F64), seconds: F64) {
+  (ahead, up) = gust
   flutter = (seconds * 11.0).sin_full_range() * wind * 0.5
+  hold = max(ahead.abs(), up)
   pen.begin_path()
   pen.move_to(-2, 26)
   pen.quadratic_curve_to(
-    -8.0 - wind * 0.5,
+    mix(-8.0 - wind * 0.5, 14.0 * ahead - 17.0 * up, hold),
     25.0 - flutter,
-    -9.5 - wind * 2.2,
-    17.5 + wind * 2.2 + flutter,
+    mix(-9.5 - wind * 2.2, 30.0 * ahead + (flutter - 15.0) * up, hold),
+    mix(17.5 + wind * 2.2 + flutter, 27.0 + 23.0 * up + flutter * 0.5, hold),
   )
   stroke_with(pen, red, 2.8)
 }

@@ -159,7 +159,9 @@ fn leaks_over(edit rng: Rng, moves: [Move], flight: [Step], draughts: [Draught])
       none => place_over(edit rng, flight[from + 1], flight)
     }
 
-    leaks.push(Leak { x, y, period: leak_period + rng.below(3) })
+    // Drops cross a side draught so quickly that it takes twice as many to show it.
+    period = leak_period + rng.below(3)
+    leaks.push(Leak { x, y, period: if move.leap() == :ride_across { period / 2 } else { period } })
   }
 
   leaks
