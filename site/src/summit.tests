@@ -1,6 +1,9 @@
 import test_tabs { BrowserTab, TestColor, css, role, wait }
-import ./playing { begin, brightness, climb_to }
+import ./framing { beside_results }
+import ./paint/camera { Screen, pixels }
+import ./playing { Player, begin, brightness, climb_to }
 import ./rules/autopilot { tower_of }
+import ./rules/draught { Draught }
 import ./rules/game { Game, Point }
 import ./rules/steps { px }
 
@@ -34,6 +37,23 @@ fn expect_a_star_for_each_landing(tab: BrowserTab, game: Game) {
   }
 
   expect not is_gold(color_by_day(tab, Point { x: 356 * px, y: 48 * px }, lift: 15.0))
+}
+
+// A draught's box is green, even in the glow of a star. Nothing else is, but the small spouts.
+fn is_green(color: TestColor) -> Bool { color.g > color.r + 15 and color.g > color.b - 20 }
+
+fn is_arrow(color: TestColor) -> Bool { is_green(color) and color.g > 190 }
+
+// Every draught is over 70 pixels wide and 100 high, so two of these places would be in it.
+fn expect_no_draught(tab: BrowserTab) {
+  for x in 35..880 by 70 {
+    var was_green = false
+    for y in 400..2149 by 50 {
+      is_green_here = is_green(color_by_day(tab, Point { x: x * px, y: y * px }))
+      expect not (was_green and is_green_here)
+      was_green = is_green_here
+    }
+  }
 }
 
 fn expect_results(tab: BrowserTab, game: Game) {
@@ -80,7 +100,58 @@ test "at the top the whole staircase appears, with every landing made on faith" 
   expect tab.name_of(role(:img)) == "The whole staircase, with a star for each landing on faith"
   expect_whole_staircase(tab, game)
   expect_a_star_for_each_landing(tab, game)
+  expect_no_draught(tab)
   expect_results(tab, game)
   expect_closer_look(tab, game)
   expect_fresh_start(tab)
+}
+
+// The view of the whole tower, in a window of any size.
+type Overview { tab: BrowserTab, game: read Game, screen: Screen }
+
+fn Overview.color_at(self, x: F64, y: F64) -> TestColor {
+  camera = beside_results(@game, :tower, @screen)
+  view = camera.bounds(@screen)
+  @tab.color_at(role(:img), (x - view.left) * camera.zoom, (view.top - y) * camera.zoom)
+}
+
+// A star, a path or a drop may be over some of the box, but not over most of it.
+fn Overview.expect_draught(self, draught: Draught) {
+  (left, right) = (pixels(draught.left), pixels(draught.right))
+  (bottom, top) = (pixels(draught.bottom), pixels(draught.top))
+  for (inset, is_inside) in [(10.0, true), (-14.0, false)] {
+    corners = [left + inset, right - inset].flat_map(x => {
+      [bottom + inset, top - inset].map(y => @color_at(x, y))
+    })
+
+    greens = corners.count(is_green)
+    expect if is_inside { greens >= 2 } else { greens == 0 }
+  }
+
+  // The arrow's head spreads to both sides at its downwind end, and there's none at its tail.
+  (x, y) = ((left + right) / 2.0, (bottom + top) / 2.0)
+  for end in [1.0, -1.0] {
+    barbs = [-1.0, 1.0].map(side => match draught.kind {
+      :up => @color_at(x + side * 19.0, y + end * (0.33 * (top - bottom) - 23.0))
+      :side => @color_at(x + end * F64(draught.way) * 28.0, y + side * 26.0)
+    })
+
+    expect barbs.any(is_arrow) == (end > 0.0)
+  }
+}
+
+test "at the top of tower 12 all six draughts show, with their reach and their directions" {
+  set_time_limit(10m)
+  tab = begin(address: "/?tower=12")
+  var player = Player.in_tower(tab, 12)
+  player.climb_to(45)
+  wait(7s)
+  expect tower_of(player.game).draughts.size == 6
+  for (width, height) in [(1280, 720), (390, 800)] {
+    tab.resize(width, height)
+    wait(2500ms)
+    screen = Screen { width: F64(width), height: F64(height) }
+    overview = Overview { tab, game: player.game, screen }
+    for draught in tower_of(player.game).draughts { overview.expect_draught(draught) }
+  }
 }

@@ -5,6 +5,7 @@ import ../rules/sight { Sight }
 import ../rules/tower { Tower }
 import ./brush { Pen, fade }
 import ./camera { Bounds, Camera, Screen, easing, mix, pixels }
+import ./currents { paint_draught }
 import ./dawn { paint_dawn }
 import ./drips { paint_leaks, paint_water }
 import ./faith { paint_landing, paint_sparkle }
@@ -97,6 +98,7 @@ fn Scene.paint_day(self, pen: Pen, view: Bounds, tower: Tower, seconds: F64) {
   pen.rect(view.left, edge, view.right - view.left, max(view.top - edge, 0.0))
   pen.clip()
   paint_tower(pen, view, tower, seconds)
+  for draught in tower.draughts { paint_draught(pen, draught, 1.0 / @camera.zoom) }
   if @daylight() < 1.0 {
     pen.fill_style =
       fade(pen, edge, "rgb(255 236 190 / 0.85)", edge + 110.0, "rgb(255 220 160 / 0)")
