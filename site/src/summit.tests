@@ -140,7 +140,20 @@ fn Overview.expect_draught(self, draught: Draught) {
   }
 }
 
-test "at the top of tower 12 all six draughts show, with their reach and their directions" {
+// The last star is on the step under her. None of it, not even its glow, may be on the parapet that
+// she stands in front of. A raindrop could be on some of these places, but not on all.
+fn Overview.expect_her_to_be_clear(self) {
+  (star, roof) = (@game.landings_on_faith.last() else panic("she took some"), @game.climber.body.y)
+  expect star.step == 44 and (star.place.x - @game.climber.body.x).abs() < 40 * px
+  parapet = [-28.0, -20.0, 20.0, 28.0].map(across => {
+    @color_at(pixels(star.place.x) + across, pixels(roof) + 16.0).r
+  })
+
+  // The parapet's own red is 84, and her glow adds up to 14.
+  expect parapet.any(red => red <= 100)
+}
+
+test "at the top of tower 12 all six draughts show which way they blow, and no star covers her" {
   set_time_limit(10m)
   tab = begin(address: "/?tower=12")
   var player = Player.in_tower(tab, 12)
@@ -153,5 +166,6 @@ test "at the top of tower 12 all six draughts show, with their reach and their d
     screen = Screen { width: F64(width), height: F64(height) }
     overview = Overview { tab, game: player.game, screen }
     for draught in tower_of(player.game).draughts { overview.expect_draught(draught) }
+    overview.expect_her_to_be_clear()
   }
 }
