@@ -33,7 +33,10 @@ fn expect_a_star_for_each_landing(tab: BrowserTab, game: Game) {
   dry_steps = [10, 12, 13, 15, 20, 24, 27, 28, 29, 30, 32, 33, 34, 37, 38, 39, 41, 42, 43, 44]
   expect game.landings_on_faith.map(landing => landing.step) == dry_steps
   for landing in game.landings_on_faith {
-    expect is_gold(color_by_day(tab, landing.place, lift: 15.0))
+    // The last one sits 5 pixels lower, to stay under the roof.
+    expect is_gold(
+      color_by_day(tab, landing.place, lift: if landing.step == 44 { 10.0 } else { 15.0 })
+    )
   }
 
   expect not is_gold(color_by_day(tab, Point { x: 356 * px, y: 48 * px }, lift: 15.0))

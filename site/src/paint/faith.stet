@@ -27,7 +27,8 @@ pub fn paint_sparkle(pen: Pen, landing: Landing, age: F64) {
 
 // By daylight each one is a numbered star over the spot, at the end of the jump that led there.
 // `unit` is the size of one of the screen's pixels, which keeps them readable from far off.
-pub fn paint_landing(pen: Pen, landing: Landing, number: Int, unit: F64) {
+// She's on the `roof`, so a star that would reach over it sits lower.
+pub fn paint_landing(pen: Pen, landing: Landing, number: Int, unit: F64, roof: F64) {
   pen.begin_path()
   for point in landing.path { pen.line_to(pixels(point.x), pixels(point.y)) }
   pen.set_line_dash([0.1, 4.5 * unit])
@@ -35,8 +36,8 @@ pub fn paint_landing(pen: Pen, landing: Landing, number: Int, unit: F64) {
   pen.set_line_dash(List<F64>())
 
   pen.save()
-  pen.translate(pixels(landing.place.x), pixels(landing.place.y))
   size = unit.clamp(1.15, 3.8)
+  pen.translate(pixels(landing.place.x), min(pixels(landing.place.y), roof - 25.0 * size))
   pen.scale(size, -size)
   glow(pen, 0.0, -10.0, 26.0, "255 201 74", 0.55)
   pen.begin_path()

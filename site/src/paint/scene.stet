@@ -59,7 +59,7 @@ pub fn Scene.paint(self, canvas: HTMLCanvasElement, sight: Sight, shot: Shot, sh
   }
 
   if sight.tower is some(tower) and @daylight() > 0.0 {
-    @paint_landings(pen, tower, sight.landings_on_faith)
+    @paint_landings(pen, view, tower, sight.landings_on_faith)
   }
 }
 
@@ -108,9 +108,17 @@ fn Scene.paint_day(self, pen: Pen, view: Bounds, tower: Tower, seconds: F64) {
   pen.restore()
 }
 
-fn Scene.paint_landings(self, pen: Pen, tower: Tower, landings: [Landing]) {
+// Even their glow stays under the roof, clear of her.
+fn Scene.paint_landings(self, pen: Pen, view: Bounds, tower: Tower, landings: [Landing]) {
+  roof = pixels(tower.height())
+  pen.save()
+  pen.begin_path()
+  pen.rect(view.left, view.bottom, view.right - view.left, max(roof - view.bottom, 0.0))
+  pen.clip()
   for index, landing in landings {
     if pixels(landing.place.y) < @lit_down_to(tower) { continue }
-    paint_landing(pen, landing, index + 1, 1.0 / @camera.zoom)
+    paint_landing(pen, landing, index + 1, 1.0 / @camera.zoom, roof)
   }
+
+  pen.restore()
 }
