@@ -5,10 +5,19 @@ header {
   grid-template: "storey figures buttons" / 1fr auto auto;
   gap: 0.3rem 1.2rem;
   align-items: center;
-  padding: 0.9rem clamp(1rem, 2.5vw, 2rem) 2rem;
-  background: linear-gradient(rgb(4 11 19 / 0.9) 35%, transparent);
+  padding: 0.9rem clamp(1rem, 2.5vw, 2rem) 0.4rem;
   animation: appear 0.6s;
   user-select: none;
+}
+
+/* The header's solid backing fades out below it. */
+header::after {
+  content: "";
+  position: absolute;
+  inset: 100% 0 auto;
+  height: 1.6rem;
+  background: inherit;
+  mask: linear-gradient(#000, transparent);
 }
 
 p { margin: 0 }
@@ -83,6 +92,13 @@ h1 { font-size: 1.6rem }
   .figures { justify-content: space-between; gap: 0.5rem }
   .gauge { width: 3.6rem }
   .hint { font-size: 0.9rem }
+}
+
+/* A phone on its side has no height to spare, and the top of an updraught has to show. */
+@media (max-height: 420px) {
+  header { grid-template: "storey figures buttons" / 1fr auto auto; gap: 0.6rem; padding-block: 0.3rem }
+  header::after { height: 0.6rem }
+  h1 { font-size: 1.15rem; white-space: nowrap }
 }
 
 /* The pad takes the bottom corners of a touch screen. */

@@ -28,7 +28,8 @@ pub view Hud() {
   live held = session.umbrella.held
   live clock = clock_text(session.climb_ticks)
 
-  <header>
+  // The backing is solid, so that no wet floor runs through the words.
+  <header style.background-color="#040b13">
     <div class="storey" key={session.storey.name}>
       <p class="eyebrow">"Storey {Int(session.storey) + 1} of {Storey.all.size}"</p>
       <h1>{session.storey.title}</h1>

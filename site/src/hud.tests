@@ -68,3 +68,15 @@ test "the sound stays off after a reload, and Space still jumps once its button 
   tab.click("Begin the climb")
   expect tab.is_visible("Turn sound on")
 }
+
+test "the storey's name and the figures are wholly on a solid backing, so no water shows in them" {
+  tab = begin()
+  for (width, height) in [(1280, 720), (800, 360), (568, 320), (390, 800), (320, 568)] {
+    tab.resize(width, height)
+    expect tab.attribute(css("header"), "style") == "background-color: rgb(4, 11, 19);"
+    backing = tab.bounding_box(css("header"))
+    words = tab.bounding_boxes(css(".storey p, .storey h1, .figures p, .buttons button"))
+    expect words.size == 7 and (backing.x, backing.y, backing.width) == (0.0, 0.0, F64(width))
+    expect words.all(box => box.y + box.height < backing.height and box.x + box.width <= F64(width))
+  }
+}

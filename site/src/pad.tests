@@ -1,6 +1,8 @@
 import test_tabs { BoundingBox, BrowserTab, css, open_blank_tab, role, wait }
-import ./paint/camera { Screen, following }
+import ./paint/camera { Screen, following, pixels }
 import ./playing { begin, is_coat, is_her_at }
+import ./rules/builder { build, tower_count }
+import ./rules/reach { nearest_footing }
 
 with test_tabs
 
@@ -130,6 +132,43 @@ test "on any touch screen, she's in view and clear of every button wherever she 
             expect covered.filter(button => button.overlaps(her)) == []
             expect her.y > 0.0 and her.y + her.height < screen.height
           }
+        }
+      }
+    }
+  }
+}
+
+// For each draught of every tower: where she takes off, and the near end of the step beyond it.
+fn rides() -> List<((F64, F64), (F64, F64))> {
+  List.filled_by(tower_count, index => index + 1).flat_map(number => {
+    tower = build(number)
+    tower.draughts.map(draught => {
+      (here, next) = (tower.steps[draught.from], tower.steps[draught.from + 1])
+      near_end = if draught.way > 0 { next.left } else { next.right }
+      (
+        (pixels(nearest_footing(here, next)), pixels(here.top)),
+        (pixels(near_end), pixels(next.top)),
+      )
+    })
+  })
+}
+
+test "from any take-off, the step beyond the draught is in view, whichever way she faces" {
+  set_time_limit(10m)
+  tab = begin_by_touch(390, 800)
+  all_rides = rides()
+  for (short, long) in [(320, 568), (360, 640), (375, 667), (360, 800), (390, 800), (768, 1024)] {
+    for (width, height) in [(long, short), (short, long)] {
+      tab.resize(width, height)
+      covered = buttons(tab) + [tab.bounding_box(css("header"))]
+      screen = Screen { width: F64(width), height: F64(height), is_touch: true }
+      for ((x, y), (end_x, end_y)) in all_rides {
+        for camera in [-1, 1].map(facing => following(x, y, facing, screen)) {
+          view = camera.bounds(screen)
+          (across, down) = ((end_x - view.left) * camera.zoom, (view.top - end_y) * camera.zoom)
+          end = BoundingBox { x: across - 2.0, y: down - 2.0, width: 4.0, height: 4.0 }
+          expect 3.0 < across < screen.width - 3.0 and down > 0.0
+          expect covered.filter(box => box.overlaps(end)) == []
         }
       }
     }
