@@ -302,7 +302,7 @@ test "in tower 2 a hint says how to ride, and only the drops and her scarf show 
   var player = Player.in_tower(tab, 2)
   draught = tower_of(player.game).draughts[0]
   stand_at_take_off(edit player, draught)
-  expect tab.is_visible("Rising drops show an updraught. Jump in, keep holding, and steer.")
+  expect tab.is_visible("Drops rise in an updraught. Jump in, keep holding, and steer.")
   picture = Picture.of(player)
   expect picture.expect_dark(across_draught(draught)) >= 3
   rising = player.game.water.drops.map(drop => drop.body).filter(at => at.dy == 400)

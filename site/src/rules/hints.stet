@@ -15,8 +15,8 @@ pub table Hint     | text: Str {
   turn_back        | "A wide gap. Turn the umbrella back first, or it won't float."
   float            | "A wide gap. Jump, and keep holding to float across."
   open_up          | "A draught. Turn the umbrella back first, or it won't carry you."
-  ride_up          | "Rising drops show an updraught. Jump in, keep holding, and steer."
-  ride_across      | "Slanting drops show a side draught. Jump in, keep holding, and steer with it."
+  ride_up          | "Drops rise in an updraught. Jump in, keep holding, and steer."
+  ride_across      | "Drops slant in a side draught. Jump in, keep holding, and steer."
 }
 
 pub fn hint_for(game: Game) -> Hint? {
