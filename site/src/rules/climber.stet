@@ -35,6 +35,11 @@ pub data Climber {
 
 pub fn Climber.is_standing(self) -> Bool { @body.ground is not none }
 
+// Her speed across after a tick, in the README's numbers, so that a slip in a constant is caught.
+spec fn steered(dx: Int, heading: Heading, wind: Wind) -> Int {
+  dx + (heading * 320 + wind.across * 280 - dx).clamp(-40, 40) + wind.across * 20
+}
+
 pub fn Climber.advance(edit self, steps: [Step], draughts: [Draught], stride: Stride) {
   claim is_solid_move(steps, old @body, @body)
 
@@ -54,6 +59,9 @@ pub fn Climber.advance(edit self, steps: [Step], draughts: [Draught], stride: St
     or @body.x == tower_width - 1
     or (@body.x == old @body.x + @body.dx
       and (@body.dx - old @body.dx - 20 * @wind.across).abs() <= run_grip)
+
+  claim @body.x
+    == (old @body.x + steered(old @body.dx, stride.heading, @wind)).clamp(0, tower_width - 1)
 
   // She can't climb the air, except that an updraught lifts her at up to 4 pixels a tick. A jump
   // takes a step, or the 7 ticks after one, and uses those up.
