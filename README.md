@@ -2,8 +2,9 @@
 
 Climb an invisible tower by watching where the water splashes. Nothing can be seen but the water
 and the climber. Leaks run along hidden steps and drip off their ends, and the higher she goes, the
-more steps are dry. On the roof the day breaks, and the whole staircase appears, with a star for
-every landing that was made on faith.
+more steps are dry. From tower 2 the drops also show hidden draughts, which she rides under her
+umbrella. On the roof the day breaks, and the whole staircase appears, with a star for every landing
+that was made on faith.
 
 It's a page written in Stet, and drawn on a 2D canvas. Stet's pages are experimental, and this one
 has only been tried in Chromium.
@@ -18,7 +19,7 @@ has only been tried in Chromium.
 | Keys | |
 |-|-|
 | ← → or A D | Walk. |
-| Space, ↑ or W | Jump. Keep holding to float. |
+| Space, ↑ or W | Jump. Keep holding to float, or to ride a draught. |
 | ↓ or S | Turn the umbrella over to catch drips, or back again. |
 | X or E | Spin, and fling up to 18 of the drops that she caught. |
 | Esc | Pause, start again or choose another tower. |
@@ -51,10 +52,16 @@ high or too far without it, even at a run.
   tower 3's is a side draught, and later towers have both kinds.
 - The Cistern has none, and no other storey has more than one of each kind. Two towers in a row
   never have one at the same jump.
-- Up to tower 5, a leak drips through each one. From tower 6 at least one is *dry*: no water enters
-  it but by her doing. She can hop to its take-off from a leak, with a full bowl.
+- Up to tower 5, a leak drips through each one, and is blown onto the next step. From tower 6, at
+  least one and up to half are *dry*: no water enters them but by her doing. She can hop to their
+  take-offs from a leak, with a full bowl. The Long Gallery's are never dry.
+- An updraught leads to a step that's 120 to 136 pixels up and 72 to 80 across, and a side draught
+  to one that's 66 to 70 up and 192 across. The box fills the gap, from 8 pixels over the take-off
+  to 24 over that step, or for a side draught 96 if the floor above leaves room. Water on that step
+  runs away from the draught.
 - A draught carries every drop that's in the air inside it. It carries her while her feet are inside
   it, she's in the air, jump is held and the umbrella is open.
+- While it carries her, her scarf streams the way that it blows and her umbrella billows.
 - Only towers 2 and 3 have a hint at the take-off. At the top every draught appears, with arrows.
 
 Here is just how they're moved, in pixels and ticks. A box has its left and bottom edges, and not
@@ -67,8 +74,8 @@ its right and top ones. What counts is where a drop or her feet are as the tick 
   toward a speed of 3.2, 0 or -3.2, by up to 0.4 in each tick. The draught moves that aim 2.8
   downwind, and then adds 0.2 to her speed. So she settles at 3 with no arrow held, at 6.2 with the
   wind, and at 0.2 against it. It doesn't change how either of them falls.
-- **The top 12 pixels of an updraught** are a side draught as well, for both of them, and blow toward
-  the next step. Otherwise a drop would bob there for ever.
+- **The top 12 pixels of an updraught** are a side draught as well, for both of them, and blow
+  toward the next step. Otherwise a drop would bob there for ever.
 
 ## The rules that it keeps
 
@@ -80,14 +87,34 @@ only tested.
 function, `Body.moved`, which isn't told whose body it has.
 
 - Proved, of every tick of a game: neither she nor any drop goes down through a step, or rests
-  anywhere but on one of that tower's steps. Nothing else holds her up, and only a step or the
-  umbrella cuts a drop's fall short. She never falls under a floor that she has stood on.
-- Proved: she can only jump from a step, or within 7 ticks of leaving one, and then just once.
+  anywhere but on one of that tower's steps. Nothing else but an updraught holds her up, and only a
+  step, an updraught or the umbrella cuts a drop's fall short. She never falls under a floor that
+  she has stood on.
+- Proved: she can only jump from a step, or within 7 ticks of leaving one, and then just once. An
+  updraught never speeds her up past 4 pixels a tick, except in the tick of a jump.
 - Proved: each drop has made one move, from where it was, from a leak or from her umbrella, and none
   vanishes but at a drain or the umbrella. The function that moves them does so one for one, and
   removes just those that reach a drain.
 - Only tested: that the leaks drip, which way a drop runs or bounces, the speed that it keeps,
   and that it drains away in the end, wherever she holds the umbrella.
+
+**A draught carries the drops and the floating climber in exactly the same places, and the same
+way.** Both ask one function, `wind_at`, which isn't told whose body it has.
+
+- Proved: there's wind just for what's in the air inside a draught's box, and it blows as that
+  draught does. Put a drop where she's floating, and the wind takes both of them off their courses
+  in the same direction, whatever their speeds and however she steers, unless a wall or a step stops
+  one.
+- Proved: outside a draught, both move as they would in a tower with none. So does she while she
+  stands, has let go of jump or holds a bowl.
+- Proved: the numbers above, for a drop's move and for her move across. How fast she rises is proved
+  only as a limit, and its numbers are tested.
+- Only tested: that no drop is in the air for over 5 seconds at a stretch, and that each one drains.
+  Drops are let go in and around every draught of all 999 towers, and bounced at random by an
+  umbrella that can be anywhere. That's a sample of the places, and not all of them.
+- Only tested, in all 999 towers: how many draughts there are and where, which are dry, that she can
+  bring water to those, that she can't get past one in still air, and that a spin sends three drops
+  through each. So is that the step beyond is on the screen, at twelve sizes.
 
 **Water shows just where it has been.**
 
@@ -99,15 +126,16 @@ function, `Body.moved`, which isn't told whose body it has.
 - Only tested: that the marks are drawn in the right place, in every storey of tower 1.
 
 **Each required jump is checked against her real reach when the tower is built.** A pilot tries the
-jump from each step to the next with the game's own climber, from a standstill and 12 pixels short
-of the edge. This is checked on every build, and a build that failed would panic.
+jump from each step to the next with the game's own climber and the tower's draughts, from a
+standstill and 12 pixels short of the edge. This is checked on every build, and a build that failed
+would panic.
 
 - Proved: no `Tower` can exist without having passed. In one that has, some keys take her from a
   standstill on each step to the next, and the game moves her by the same rule as the pilot, except
   that a bowl doesn't float.
 - Only tested: that all 999 towers do pass, how high and far she jumps, and that she can get from
   each landing to the next take-off. She climbs all 999 in one go without the water, 12 in the whole
-  game, and one by the page's keys.
+  game, and two by the page's keys.
 
 **A spin throws only drops that were caught, one for one.**
 
@@ -140,8 +168,9 @@ stops the clock. That the results come then, and not a step earlier, is only tes
 **Nothing but water and the climber shows until the top.** The mist and the pool count as water.
 There's also a second of sparks at a landing on faith, and the figures and hints over the canvas.
 
-- Proved: the painters are given a `Sight` of the game, which has the tower just when the climb is
-  won.
+- Proved: the painters are given a `Sight` of the game, which has the tower, with its steps and
+  draughts, just when the climb is won. Until then they're told only of the wind that's carrying
+  her.
 - Checked by the compiler: only the painters draw on the canvas, and the game is private to
   `session.stet`. No file outside `rules/`, even that one, can call the builder or read a game's
   tower, except through a `Sight`.
@@ -151,11 +180,15 @@ There's also a second of sparks at a landing on faith, and the figures and hints
   plain dark, even under her feet. It also reads the steps in every frame of seven jumps, at least
   one from each storey. Another does that over dry steps while she jumps with and without water,
   floats, spins on a step and in mid-air, walks off an edge and falls at full speed. Others watch a
-  step through a spin until it dries, and find every step and star at the top.
-- Left to those tests: that no function of the rules gives a step away, and that nothing finds one
-  by playing a copy of the game ahead. They read only the canvas, and only in tower 1.
+  step through a spin until it dries, and find every step and star at the top. Two ride a draught,
+  in towers 2 and 6, and find its air dark in every frame and her scarf streaming. One finds all six
+  at the top of tower 12, with their arrows, and no star over the roof where she stands.
+- Left to those tests: that no function of the rules gives a step or a draught away, and that
+  nothing finds one by playing a copy of the game ahead. They read only the canvas, and read the
+  steps only in tower 1.
 
-The controls, hints and figures are only tested. So are two rules for small screens, at twelve sizes
+The controls, hints and figures are only tested, as is the solid backing that keeps water out of the
+storey's name and the figures. So are two rules for small screens, at twelve sizes
 each: no touch button covers her or her umbrella once the camera has settled, and the results show
 "More storeys" until the end of their list is in view. The notes that are chosen for the sound have
 a test, but nobody has listened to them.
@@ -163,6 +196,8 @@ a test, but nobody has listened to them.
 ## The code
 
 - `site/src/rules/` is the game, in whole numbers at 60 ticks a second, with no vars or views.
+  `draught.stet` is how the air moves things. The builder places draughts by `rides.stet`, and
+  checks their water by `watering.stet`.
 - `site/src/paint/` draws it, from a `Sight`. `drips.stet` paints the water, and is never given the
   steps.
 - `site/src/` has the state (`session`, `input`), the frame loop (`stage`), where the camera looks
