@@ -169,8 +169,7 @@ stops the clock. That the results come then, and not a step earlier, is only tes
 There's also a second of sparks at a landing on faith, and the figures and hints over the canvas.
 
 - Proved: the painters are given a `Sight` of the game, which has the tower, with its steps and
-  draughts, just when the climb is won. Until then they're told only of the wind that's carrying
-  her.
+  draughts, just when the climb is won.
 - Checked by the compiler: only the painters draw on the canvas, and the game is private to
   `session.stet`. No file outside `rules/`, even that one, can call the builder or read a game's
   tower, except through a `Sight`.
