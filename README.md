@@ -42,6 +42,11 @@ towers, and `?tower=12` links to one.
   any since then. Other water that arrives while she's in the air doesn't count against her.
 - A drop is *hers* once she has flung or spilled it. It stays hers as it runs, drips or bounces,
   until it drains or is caught again.
+- While she stands or walks, and all of the next step is off one side of the screen, a small pink
+  arrow at that edge points to it, with its tip level with the step's top. The *next* step is the
+  one after the step or floor that she's on, even after a fall. The arrow goes as soon as any of
+  that step is in view, or she's in the air. There's none on the title, at the top, or in a window
+  that shows both walls. Like the other hints, it stays behind the pause menu.
 
 ## Draughts
 
