@@ -86,6 +86,20 @@ h1 { font-size: 1.6rem }
   animation: appear 0.4s;
 }
 
+/* Water is blue and stars are gold. A small window can put it on a button or a hint, so it lies over them. */
+.arrow {
+  position: absolute;
+  z-index: 1;
+  translate: 0 -50%;
+  color: #ff7ad1;
+  pointer-events: none;
+  animation: appear 0.2s;
+}
+
+.arrow :global(svg) { display: block; width: 28px; height: 28px; fill: currentColor }
+.to-left { left: 0 }
+.to-right { right: 0 }
+
 @media (max-width: 680px) {
   header { grid-template: "storey buttons" "figures figures" / 1fr auto }
   h1 { font-size: 1.3rem }

@@ -2,12 +2,14 @@
 import icons { Icon }
 import ./input { Button }
 import ./keys { Cap }
+import ./paint/camera { pixels }
 import ./rules/game { ticks_in_a_second }
 import ./rules/hints { Hint }
 import ./rules/storeys { Storey }
 import ./rules/umbrella { capacity }
 import ./session
 import ./sound
+import ./stage
 
 pub fn clock_text(ticks: Int) -> Text {
   seconds = ticks / ticks_in_a_second
@@ -57,6 +59,19 @@ pub view Hud() {
         <span class="words">{hint.text}</span>
       </p>
     }
+  </div>
+  <ArrowToNextStep/>
+}
+
+// It doesn't fade out, so it can't be left pointing at a step that's no longer the next.
+view ArrowToNextStep() {
+  shown = stage.in_view else return
+  arrow = session.arrow_in(shown) else return
+  <div
+    class="arrow to-{arrow.side.name}"
+    style.top="{100.0 * shown.share_down_to(pixels(arrow.top))}%"
+  >
+    <Icon name={if arrow.side == :left { icons.arrow_big_left } else { icons.arrow_big_right }}/>
   </div>
 }
 

@@ -3,7 +3,8 @@
 import router
 import ./framing { Focus }
 import ./input
-import ./paint/camera { Camera, Screen }
+import ./paint/camera { Bounds, Camera, Screen }
+import ./rules/arrow { Arrow, arrow_for }
 import ./rules/builder { TowerNumber, tower_count }
 import ./rules/game { Game, ticks_in_a_second }
 import ./rules/hints { hint_for }
@@ -35,6 +36,11 @@ pub live climb_ticks = @game.climb_ticks
 pub live hint = hint_for(@game)
 
 pub fn landings_in(place: Storey) -> List<Int> { @game.landings_in(place) }
+
+pub fn arrow_in(view: Bounds) -> Arrow? {
+  (left, right) = view.sides()
+  arrow_for(@game, left, right)
+}
 
 // A Sight borrows from the game, so it can only be lent.
 pub fn with_sight(look: fn(Sight)) { look(Sight.of(@game)) }

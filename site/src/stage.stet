@@ -1,6 +1,6 @@
 // The canvas, and the loop that runs once for each frame.
 import browser
-import ./paint/camera { Screen }
+import ./paint/camera { Bounds, Screen }
 import ./paint/scene { Scene, Shot }
 import ./session { Phase }
 
@@ -9,6 +9,9 @@ const longest_frame_seconds = 0.1
 
 // More pixels than this cost a lot, and the soft glows gain nothing by them.
 const most_sharpness = 2.0
+
+// The part of the tower that the canvas last showed. It trails the camera's target.
+pub var in_view: Bounds? = none
 
 table description(phase: Phase) -> Str {
   :title or :climbing or :paused => "The tower, where only water and the climber can be seen"
@@ -27,6 +30,7 @@ pub view Stage() {
 fn run(canvas: HTMLCanvasElement) {
   var scene = Scene { camera: current_shot().target }
   var last_frame: F64? = none
+  @in_view = none
   loop {
     now = await Window.next_frame()
     seconds = min((now - (last_frame else now)) / 1000.0, longest_frame_seconds)
@@ -39,6 +43,8 @@ fn run(canvas: HTMLCanvasElement) {
       scene.advance(sight, shot, seconds)
       scene.paint(canvas, sight, shot, sharpness)
     })
+
+    @in_view = scene.camera.bounds(shot.screen)
   }
 }
 

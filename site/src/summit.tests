@@ -82,6 +82,18 @@ fn expect_closer_look(tab: BrowserTab, game: Game) {
   expect_whole_staircase(tab, game)
 }
 
+// On a phone, a closer look leaves much of the tower off the sides of the screen.
+fn expect_no_arrow_on_a_phone(tab: BrowserTab) {
+  tab.resize(390, 800)
+  for look in ["Landing 20", "Whole tower"] {
+    tab.click(look)
+    wait(1s)
+    expect tab.count(css(".arrow")) == 0
+  }
+
+  tab.resize(1000, 560)
+}
+
 fn expect_fresh_start(tab: BrowserTab) {
   tab.click("Landing 20")
   tab.click("Next tower")
@@ -106,6 +118,7 @@ test "at the top the whole staircase appears, with every landing made on faith" 
   expect_no_draught(tab)
   expect_results(tab, game)
   expect_closer_look(tab, game)
+  expect_no_arrow_on_a_phone(tab)
   expect_fresh_start(tab)
 }
 

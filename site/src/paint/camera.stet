@@ -60,5 +60,16 @@ pub fn Camera.bounds(self, screen: Screen) -> Bounds {
   Bounds { left: @x - across, right: @x + across, bottom: @y - up, top: @y + up }
 }
 
+// The left and right edges in the rules' lengths. They're rounded outward, so all that shows is
+// between them.
+pub fn Bounds.sides(self) -> (Int, Int) {
+  left = (@left * F64(px)).floor().to_int() else panic("the view is finite")
+  right = (@right * F64(px)).ceil().to_int() else panic("the view is finite")
+  (left, right)
+}
+
+// How far down the screen a height is, from 0 at the top to 1 at the bottom.
+pub fn Bounds.share_down_to(self, y: F64) -> F64 { (@top - y) / (@top - @bottom) }
+
 // Whether something at this height could show, allowing for its size.
 pub fn Bounds.shows(self, y: F64) -> Bool { @bottom - 40.0 < y < @top + 40.0 }

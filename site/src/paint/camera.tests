@@ -11,6 +11,8 @@ test "a phone shows the far side of the widest gap that she faces" {
   expect bounds.left < 100.0 and bounds.right > 300.0 + 192.0 + 56.0
 }
 
+expect Bounds { left: -0.004, right: 500.004, bottom: 0.0, top: 1.0 }.sides() == (-1, 50_001)
+expect Bounds { left: 0.0, right: 1.0, bottom: -100.0, top: 300.0 }.share_down_to(200.0) == 0.25
 expect easing(4.0, 0.0) == 0.0
 expect drawn_at(Body(1000, 2000, dx: 200, dy: -400), 0.5) == (9.0, 22.0)
 

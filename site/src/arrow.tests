@@ -1,0 +1,169 @@
+// Reads back the arrow that points to the next step. An upright phone of 390 by 800 shows 500 of
+// the tower's pixels across, at 0.78 of their size.
+import test_tabs { BrowserTab, css, open_blank_tab, role, wait }
+import ./paint/camera { drawn_at }
+import ./playing { Player, begin }
+import ./rules/arrow { Side }
+import ./rules/steps { px }
+
+with test_tabs
+
+// On any floor but the ground, the middle of the screen is 70 over her, and 22 over the next step.
+const first_step_down = 400.0 + 22.0 * 0.78
+
+fn has_arrow(tab: BrowserTab) -> Bool { tab.count(css(".arrow")) > 0 }
+
+// There's just one, at that side of a window that's `width` across, with its tip `down` the window.
+fn expect_arrow(tab: BrowserTab, side: Side, down: F64, width: F64 = 390.0) {
+  (frame, shape) = (tab.bounding_box(css(".arrow")), tab.bounding_box(css(".arrow path")))
+  expect 16.0 <= shape.width <= frame.width <= 28.0 and 16.0 <= shape.height <= frame.height <= 28.0
+  expect (shape.y + shape.height / 2.0 - down).abs() < 0.5
+  expect frame.x == if side == :left { 0.0 } else { width - frame.width }
+
+  // The icon's tip is nearer to the edge of its frame than its tail is.
+  (left_room, right_room) = (shape.x - frame.x, frame.x + frame.width - shape.x - shape.width)
+  expect if side == :left { left_room < right_room } else { right_room < left_room }
+}
+
+fn settle_in(edit player: Player, width: Int, height: Int) {
+  player.tab.resize(width, height)
+  player.stand(50)
+}
+
+// She ends within 10 pixels of `x`, facing the way that she came, and the camera settles.
+fn walk_to(edit player: Player, x: Int) {
+  key = if x * px < player.game.climber.body.x { "left" } else { "right" }
+  while (player.game.climber.body.x - x * px).abs() > 16 * px { player.show_frame([key]) }
+  player.stand(40)
+  expect (player.game.climber.body.x - x * px).abs() < 10 * px
+}
+
+// Step 26 is from 152 to 224.
+fn expect_left_arrow_in_the_loft(edit player: Player) {
+  player.climb_to(25)
+  settle_in(edit player, 390, 800)
+  for x in [560, 700, 560] {
+    walk_to(edit player, x)
+    expect_arrow(player.tab, :left, first_step_down)
+  }
+
+  walk_to(edit player, 450)
+  expect not has_arrow(player.tab)
+
+  // She turns, and the screen's left edge slides from 160 to 240. The arrow waits for it to pass
+  // the step's end.
+  var edge = F64(player.game.climber.body.x / px) - 290.0
+  for frame in 0..30 {
+    player.show_frame(if frame == 0 { ["right"] } else { [] })
+    (x, _) = drawn_at(player.game.climber.body, 1.0)
+    edge += (x - 210.0 - edge) * (1.0 - (-3.5 * 0.05).exp())
+    expect has_arrow(player.tab) == (edge >= 224.0)
+  }
+
+  expect_arrow(player.tab, :left, first_step_down)
+}
+
+// Step 36 is from 584 to 640.
+fn expect_right_arrow_in_the_belfry(edit player: Player) {
+  player.climb_to(35)
+  settle_in(edit player, 390, 800)
+  for x in [100, 280, 200] {
+    walk_to(edit player, x)
+    expect_arrow(player.tab, :right, first_step_down)
+  }
+
+  // It's gone all through a jump, and then keeps level while the camera comes back down.
+  for frame in 0..30 {
+    player.show_frame(if frame == 0 { ["space"] } else { [] })
+    if player.game.climber.is_standing() {
+      expect_arrow(player.tab, :right, 400.0 + (player.eye_level - 1667.0) * 0.78)
+    } else {
+      expect not has_arrow(player.tab)
+    }
+  }
+
+  expect player.game.climber.body.ground == 35
+}
+
+// The climb is slow to play, so this one test has all that's on the way up.
+test "on a phone an arrow points to the next step, after a turn, a jump, a fall or a resize" {
+  set_time_limit(10m)
+  tab = begin()
+  var player = Player(tab)
+  expect_left_arrow_in_the_loft(edit player)
+  expect_right_arrow_in_the_belfry(edit player)
+
+  player.climb_to(37)
+  settle_in(edit player, 390, 800)
+  walk_to(edit player, 200)
+  expect player.game.climber.body.ground == 35
+  expect_arrow(tab, :right, first_step_down)
+
+  for (width, height) in [(1280, 720), (800, 360)] {
+    settle_in(edit player, width, height)
+    expect not has_arrow(tab)
+  }
+
+  settle_in(edit player, 390, 800)
+  expect_arrow(tab, :right, first_step_down)
+}
+
+// In tower 2 she starts at 844, and step 1 is from 688 to 784. This walks her to 100.
+fn walk_away_by_touch() -> BrowserTab {
+  tab = open_blank_tab()
+  tab.add_touch_screen()
+  tab.resize(390, 800)
+  tab.set_frame_rate(20)
+  tab.visit("/?tower=2")
+  wait(500ms)
+  expect not has_arrow(tab)
+  tab.tap("Begin the climb")
+  wait(1s)
+  expect not has_arrow(tab)
+  tab.finger_down(role(:group, "Walk left or right"), 30.0, 36.0)
+  wait(3900ms)
+  tab.finger_up()
+  wait(2s)
+  tab
+}
+
+test "on an upright touch screen the arrow is clear of every button and word" {
+  set_time_limit(5m)
+  tab = walk_away_by_touch()
+  for (width, height) in [(390, 800), (320, 568), (360, 640), (375, 667), (360, 800), (768, 1024)] {
+    tab.resize(width, height)
+    wait(2s)
+
+    // From the ground, the middle of the screen is 170 up.
+    down = F64(height) / 2.0 + (170.0 - 48.0) * F64(width) / 500.0
+    expect_arrow(tab, :right, down, width: F64(width))
+    others = tab.bounding_boxes(css("header, .hint, .steering, .actions button"))
+    arrow = tab.bounding_box(css(".arrow"))
+    expect others.size == 6 and others.filter(box => box.overlaps(arrow)) == []
+  }
+}
+
+test "where a small window puts the arrow on a button, a finger still gets the button" {
+  set_time_limit(3m)
+  tab = walk_away_by_touch()
+  tab.resize(390, 380)
+  wait(2s)
+  (button, arrow) = (tab.bounding_box("Spin"), tab.bounding_box(css(".arrow")))
+  expect arrow.overlaps(button)
+  tab.finger_down("Spin", arrow.x + 2.0 - button.x, arrow.y + arrow.height / 2.0 - button.y)
+  wait(200ms)
+  expect tab.has_text(role(:status), "There's nothing to throw.")
+}
+
+test "the arrow stays through a pause, and doesn't outlast the climb for even a frame" {
+  set_time_limit(3m)
+  tab = walk_away_by_touch()
+  tab.tap("Pause")
+  wait(200ms)
+  expect has_arrow(tab)
+  tab.tap("Start again")
+  for _ in 0..3 {
+    expect not has_arrow(tab)
+    wait(50ms)
+  }
+}
