@@ -67,6 +67,7 @@ pub view Hud() {
 view ArrowToNextStep() {
   shown = stage.in_view else return
   arrow = session.arrow_in(shown) else return
+
   <div
     class="arrow to-{arrow.side.name}"
     style.top="{100.0 * shown.share_down_to(pixels(arrow.top))}%"
