@@ -170,8 +170,21 @@ would panic.
 **The climb is won just when she lands on the roof.** That's proved, and so is that it stays won and
 stops the clock. That the results come then, and not a step earlier, is only tested.
 
+**An arrow always points to the side where the next step is, and is level with it.**
+
+- Proved, for any left and right edges of the screen: the rules give an arrow just when she's on a
+  step and no part of the next one is between those edges. It has the height of that step's top, and
+  the side that all of the step is beyond. While she's on the screen, it never sends her away from
+  the step. There's none once the climb is won, or if both walls are in view.
+- Checked by the compiler: finding the arrow only reads the game, so it can't change a climb.
+- Only tested: that those edges are the ones that the canvas shows, as the camera moves and after a
+  resize, where the arrow is drawn, its size, and that the title has none. So is that it's clear of
+  the buttons and words, on the ground at six upright sizes. Where a smaller window puts it on one,
+  it lies on top and lets a touch through. That it's on top was only seen in a picture.
+
 **Nothing but water and the climber shows until the top.** The mist and the pool count as water.
 There's also a second of sparks at a landing on faith, and the figures and hints over the canvas.
+The arrow is one of those hints, and tells only the next step's side and height.
 
 - Proved: the painters are given a `Sight` of the game, which has the tower, with its steps and
   draughts, just when the climb is won.
@@ -187,9 +200,9 @@ There's also a second of sparks at a landing on faith, and the figures and hints
   step through a spin until it dries, and find every step and star at the top. Two ride a draught,
   in towers 2 and 6, and find its air dark in every frame and her scarf streaming. One finds all six
   at the top of tower 12, with their arrows, and no star over the roof where she stands.
-- Left to those tests: that no function of the rules gives a step or a draught away, and that
-  nothing finds one by playing a copy of the game ahead. They read only the canvas, and read the
-  steps only in tower 1.
+- Left to those tests: that no function of the rules gives a step or a draught away, beyond what the
+  arrow tells, and that nothing finds one by playing a copy of the game ahead. They read only the
+  canvas, and read the steps only in tower 1.
 
 The controls, hints and figures are only tested, as is the solid backing that keeps water out of the
 storey's name and the figures. So are two rules for small screens, at twelve sizes
@@ -205,7 +218,8 @@ a test, but nobody has listened to them.
 - `site/src/paint/` draws it, from a `Sight`. `drips.stet` paints the water, and is never given the
   steps.
 - `site/src/` has the state (`session`, `input`), the frame loop (`stage`), where the camera looks
-  (`framing`), the sound and the views.
+  (`framing`), the sound and the views. `hud` lays the arrow over the canvas, from
+  `rules/arrow.stet` and the part of the tower that `stage` last drew.
 
 It uses Stet's look, icons and dialog. It leaves out widgets/shortcuts, which runs a command at a
 press where the game needs to know what's held, and extra/zoomable, which would enlarge the canvas's
