@@ -86,7 +86,8 @@ h1 { font-size: 1.6rem }
   animation: appear 0.4s;
 }
 
-/* Water is blue and stars are gold. A small window can put it on a button or a hint, so it lies over them. */
+/* The arrow is pink, since water is blue and stars are gold. A small window can put it on a button
+   or a hint, so it lies over them, and lets a touch through. */
 .arrow {
   position: absolute;
   z-index: 1;
