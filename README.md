@@ -84,23 +84,26 @@ its right and top ones. What counts is where a drop or her feet are as the tick 
 
 ## The rules that it keeps
 
-The proofs are about `site/src/rules/`, for any tower and any keys. They're about calls that return,
-and don't rule out a panic. That the page hands the keys to the rules, and shows what they say, is
-only tested.
+The proofs are about the game's rules, in `site/src/rules/`, and hold for any tower and any keys. A
+*tick* is a sixtieth of a second. The rules below share three gaps:
+
+- No proof rules out a crash.
+- That the page hands the keys to the rules, and shows what they say, is only tested.
+- For a drop, the proofs say where one tick takes it from the speed that it has. That it keeps its
+  new speed for the next tick is only tested, and so is the strength of gravity.
 
 **Drops and the climber collide with exactly the same hidden shapes.** Both are moved by one
 function, `Body.moved`, which isn't told whose body it has.
 
 - Proved, of every tick of a game: neither she nor any drop goes down through a step, or rests
-  anywhere but on one of that tower's steps. Nothing else but an updraught holds her up, and only a
-  step, an updraught or the umbrella cuts a drop's fall short. She never falls under a floor that
-  she has stood on.
+  anywhere but on one of that tower's steps. Only a step or an updraught holds her up, and only
+  those or the umbrella cut a drop's fall short. She never falls under a floor that she has stood
+  on.
 - Proved: she can only jump from a step, or within 7 ticks of leaving one, and then just once. An
   updraught never speeds her up past 4 pixels a tick, except in the tick of a jump.
-- Proved: each drop has made one move, from where it was, from a leak or from her umbrella, and none
-  vanishes but at a drain or the umbrella. The function that moves them does so one for one, and
-  removes just those that reach a drain.
-- Only tested: that the leaks drip, which way a drop runs or bounces, the speed that it keeps,
+- Proved: a drop only appears at a leak or her umbrella, and only vanishes at a drain or her
+  umbrella. In between it makes one move in each tick, and moving never doubles it.
+- Only tested: how fast she falls or floats, that the leaks drip, which way a drop runs or bounces,
   and that it drains away in the end, wherever she holds the umbrella.
 
 **A draught carries the drops and the floating climber in exactly the same places, and the same
@@ -112,8 +115,8 @@ way.** Both ask one function, `wind_at`, which isn't told whose body it has.
   one.
 - Proved: outside a draught, both move as they would in a tower with none. So does she while she
   stands, has let go of jump or holds a bowl.
-- Proved: the numbers above, for a drop's move and for her move across. How fast she rises is proved
-  only as a limit, and its numbers are tested.
+- Proved: what a draught adds to a drop's move in one tick, and to her move across, is as "Draughts"
+  says. How fast she rises is proved only as a limit, and its numbers are tested.
 - Only tested: that no drop is in the air for over 5 seconds at a stretch, and that each one drains.
   Drops are let go in and around every draught of all 999 towers, and bounced at random by an
   umbrella that can be anywhere. That's a sample of the places, and not all of them.
@@ -124,19 +127,19 @@ way.** Both ask one function, `wind_at`, which isn't told whose body it has.
 **Water shows just where it has been.**
 
 - Proved: a drop that rests on a step wets the spot under it, and every wet mark lies wholly on a
-  step. No other mark is made, renewed or wiped, but at a drain that's one move from a drop, from a
-  leak, or from her umbrella as it loses water.
-- Proved, of the two functions that make splashes: each is under a drop, at a drain that's one move
-  from a drop, or at the umbrella.
-- Only tested: that the marks are drawn in the right place, in every storey of tower 1.
+  step. No other spot gets wet, except at a drain that a drop could have reached in that tick.
+- Proved, of the two functions that make splashes: each splash is under a drop, at such a drain, or
+  at the umbrella.
+- Only tested: that the marks are drawn in the right place, in every storey of tower 1, and that
+  they stop showing once they have dried.
 
 **Each required jump is checked against her real reach when the tower is built.** A pilot tries the
 jump from each step to the next with the game's own climber and the tower's draughts, from a
 standstill and 12 pixels short of the edge. This is checked on every build, and a build that failed
 would panic.
 
-- Proved: no `Tower` can exist without having passed. In one that has, some keys take her from a
-  standstill on each step to the next, and the game moves her by the same rule as the pilot, except
+- Proved: no tower can exist without having passed. So each step has a place from which some keys
+  take her to the next, from a standstill. The game moves her by the same rule as the pilot, except
   that a bowl doesn't float.
 - Only tested: that all 999 towers do pass, how high and far she jumps, and that she can get from
   each landing to the next take-off. She climbs all 999 in one go without the water, 12 in the whole
@@ -145,22 +148,24 @@ would panic.
 **A spin throws only drops that were caught, one for one.**
 
 - Proved: the drops that were caught always equal those held, thrown and spilled. Each one caught
-  was taken from the tower's drops as it fell into the umbrella, and a bowl with room takes every
-  drop that ends a tick falling in its mouth, except a spin's own.
+  was taken from the tower's drops as it fell into the umbrella.
+- Proved: a bowl with room takes every drop that's falling in its mouth as a tick ends. But it takes
+  none while she spins, and never one that counts as still flying from a spin.
 - Proved: a spin throws one drop in each tick, on a step or in mid-air, and each leaves the umbrella
   and adds just one to the air. Nothing is thrown or spilled unless she spins or turns it.
 - Proved: a thrown or spilled drop starts at the umbrella. That means within 26 pixels of her to
   either side, and 33 to 68 over her feet.
-- Only tested: where a spin sends its drops, that it sends the same fan in mid-air, that a spin at
-  the take-off shows the next step (in every tower), and that no drop skips the bowl between two
-  ticks, however she jumps. The specks of spray at a splash are decoration, and wet nothing.
+- Only tested: which drops count as flying from a spin, where a spin sends them, that it sends the
+  same fan in mid-air, that a spin at the take-off shows the next step (in every tower), and that no
+  drop skips the bowl between two ticks, however she jumps. The specks of spray at a splash are
+  decoration, and wet nothing.
 
 **Every landing made on faith is listed.**
 
-- Proved: a landing is added to the list, with its step and place, just when it's her first on that
-  step, no spot of that place had been wetted in the 14 seconds before she left her last step, and
-  no drop of hers has wetted one since. The list is otherwise left alone, and each landing is in the
-  list of just one storey.
+- Proved: a landing is listed, with its step and place, just when three things hold. It's her first
+  on that step. No water wetted the place in the 14 seconds before she left her last step. And no
+  drop of hers has wetted it since. Nothing else changes the list, and each landing is listed under
+  just one storey.
 - Proved: a drop that she flings or spills is hers, one from a leak isn't, and no move or bounce
   changes that. Each drop of hers that rests on a step counts as wetting it, and no other drop does.
 - Only tested: that a drop of hers counts in the very tick that it drains, which storey a landing is
@@ -172,10 +177,10 @@ stops the clock. That the results come then, and not a step earlier, is only tes
 
 **An arrow always points to the side where the next step is, and is level with it.**
 
-- Proved, for any left and right edges of the screen: the rules give an arrow just when she's on a
-  step and no part of the next one is between those edges. It has the height of that step's top, and
-  the side that all of the step is beyond. While she's on the screen, it never sends her away from
-  the step. There's none once the climb is won, or if both walls are in view.
+- Proved, wherever the screen's edges are: there's an arrow just when she's on a step and all of the
+  next one is beyond the left or right edge. It points to that side, at the height of the step's
+  top. While she's on the screen, it never sends her away from the step. There's none once the climb
+  is won, or if both walls are in view.
 - Checked by the compiler: finding the arrow only reads the game, so it can't change a climb.
 - Only tested: that those edges are the ones that the canvas shows, as the camera moves and after a
   resize, where the arrow is drawn, its size, and that the title has none. So is that it's clear of
@@ -186,29 +191,27 @@ stops the clock. That the results come then, and not a step earlier, is only tes
 There's also a second of sparks at a landing on faith, and the figures and hints over the canvas.
 The arrow is one of those hints, and tells only the next step's side and height.
 
-- Proved: the painters are given a `Sight` of the game, which has the tower, with its steps and
-  draughts, just when the climb is won.
-- Checked by the compiler: only the painters draw on the canvas, and the game is private to
+- Proved: the *painters*, which draw the canvas, see the game through a `Sight`. That has the
+  tower's steps and draughts just when the climb is won.
+- Checked by the compiler: nothing else draws on the canvas, and the game is private to
   `session.stet`. No file outside `rules/`, even that one, can call the builder or read a game's
   tower, except through a `Sight`.
-- Only tested: what they draw from the water, the leaks and the camera that they are given. One test
-  stops eight times on the way up tower 1, and reads the pixels of every step but the ground, the
-  walls and the air. Wet spots have to shine, and places away from her and the water have to be the
-  plain dark, even under her feet. It also reads the steps in every frame of seven jumps, at least
-  one from each storey. Another does that over dry steps while she jumps with and without water,
-  floats, spins on a step and in mid-air, walks off an edge and falls at full speed. Others watch a
-  step through a spin until it dries, and find every step and star at the top. Two ride a draught,
-  in towers 2 and 6, and find its air dark in every frame and her scarf streaming. One finds all six
-  at the top of tower 12, with their arrows, and no star over the roof where she stands.
+- Only tested: what the painters draw. The tests read the canvas's pixels:
+  - In every storey of tower 1, wet spots shine, and dry steps, the walls and the air are plain
+    dark. Dry steps stay dark in every frame of sample jumps, floats, spins and falls.
+  - On a ride in towers 2 and 6, the draught's air is dark in every frame, and her scarf streams.
+  - At the top of tower 1, every step and star shows. At the top of tower 12, all six draughts show
+    with their arrows, and no star reaches over the roof where she stands.
 - Left to those tests: that no function of the rules gives a step or a draught away, beyond what the
   arrow tells, and that nothing finds one by playing a copy of the game ahead. They read only the
   canvas, and read the steps only in tower 1.
 
 The controls, hints and figures are only tested, as is the solid backing that keeps water out of the
-storey's name and the figures. So are two rules for small screens, at twelve sizes
-each: no touch button covers her or her umbrella once the camera has settled, and the results show
-"More storeys" until the end of their list is in view. The notes that are chosen for the sound have
-a test, but nobody has listened to them.
+storey's name and the figures. So are two rules for small screens, at twelve sizes each: no touch
+button covers her or her umbrella once the camera has settled, and the results show "More storeys"
+until the end of their list is in view. The smallest of those sizes is 320 by 568, either way up.
+REVIEWS.md lists bugs in smaller windows, and on a page that's enlarged by a pinch. The notes that
+are chosen for the sound have a test, but nobody has listened to them.
 
 ## The code
 
