@@ -1,10 +1,11 @@
 // Reads back the arrow that points to the next step. An upright phone of 390 by 800 shows 500 of
 // the tower's pixels across, at 0.78 of their size.
 import test_tabs { BrowserTab, css, open_blank_tab, role, wait }
-import ./paint/camera { drawn_at }
+import ./paint/camera { Screen, drawn_at, following, pixels }
 import ./playing { Player, begin }
 import ./rules/arrow { Side }
-import ./rules/steps { px }
+import ./rules/autopilot { tower_of }
+import ./rules/steps { Step, px, tile }
 
 with test_tabs
 
@@ -85,6 +86,33 @@ fn expect_right_arrow_in_the_belfry(edit player: Player) {
   expect player.game.climber.body.ground == 35
 }
 
+// Step 39 is from 136 to 208, and 17 over step 38. She takes water to it from step 36's leak.
+fn expect_arrow_only_while_a_spin_shows(edit player: Player) {
+  player.climb_to(36)
+  walk_to(edit player, 616)
+  while player.game.water.umbrella.held < 18 { player.show_frame(["down"]) }
+  player.climb_to(38)
+  walk_to(edit player, 438)
+  player.stand(20 * 20)
+  settle_in(edit player, 390, 800)
+  expect player.game.climber.facing == 1 and not has_arrow(player.tab)
+
+  player.tab.resize(125, 256)
+  walk_to(edit player, 396)
+  player.show_frame(["x"])
+  spun_at = player.game.now
+  player.stand(20)
+  walk_to(edit player, 438)
+  settle_in(edit player, 390, 800)
+  expect_arrow(player.tab, :left, 400.0 + (70.0 - 17.0) * 0.78)
+
+  player.tab.resize(125, 256)
+  player.stand((spun_at + 14 * 60 - player.game.now) / 3)
+  expect has_arrow(player.tab)
+  player.stand(2 * 20)
+  expect not has_arrow(player.tab)
+}
+
 // The climb is slow to play, so this one test has all that's on the way up.
 test "on a phone an arrow points to the next step, after a turn, a jump, a fall or a resize" {
   set_time_limit(10m)
@@ -106,6 +134,69 @@ test "on a phone an arrow points to the next step, after a turn, a jump, a fall 
 
   settle_in(edit player, 390, 800)
   expect_arrow(tab, :right, first_step_down)
+  expect_arrow_only_while_a_spin_shows(edit player)
+}
+
+// The side of the screen that all of these stretches of the tower are beyond, if there's one.
+fn side_beyond(player: Player, screen: Screen, stretches: [(Int, Int)]) -> Side? {
+  her = player.game.climber
+  view = following(pixels(her.body.x), pixels(her.body.y), her.facing, screen).bounds(screen)
+  if stretches.is_empty() { return none }
+  if stretches.all(((_, right)) => pixels(right) <= view.left) { return :left }
+  if stretches.all(((left, _)) => pixels(left) >= view.right) { return :right }
+  none
+}
+
+fn wet_stretches(player: Player, step: Step) -> List<(Int, Int)> {
+  showing = player.game.water.wetness.marks.filter((spot, wetted_at) => {
+    spot.top == step.top and step.spans(spot.left) and player.game.now - wetted_at < 14 * 60
+  })
+
+  showing.keys().map(spot => (spot.left, spot.left + tile))
+}
+
+// She stops just short of that end of the step, and the camera settles.
+fn walk_to_end(edit player: Player, step: Step, key: Text) {
+  end = if key == "left" { step.left } else { step.right }
+  player.stand(4)
+  while (player.game.climber.body.x - end).abs() > 26 * px { player.show_frame([key]) }
+  player.stand(30)
+}
+
+// On each step she turns her back on the next, and walks to the far end, where least of it is in
+// view. The window has a phone's shape, and is small so that it's quick to draw.
+test "on every step of four storeys, the page's arrow tells of water and never of a dry place" {
+  set_time_limit(10m)
+  tab = begin(address: "/?tower=12")
+  var player = Player.in_tower(tab, 12)
+  var arrows = 0, kept_secret = 0
+  screen = Screen { width: 125.0, height: 256.0 }
+  steps = copy tower_of(player.game).steps
+  for on in 0..35 {
+    (here, next) = (steps[on], steps[on + 1])
+    player.climb_to(on)
+    tab.resize(125, 256)
+    walk_to_end(edit player, here, if next.middle() < here.middle() { "right" } else { "left" })
+    expect player.game.climber.body.ground == on
+
+    water = side_beyond(player, screen, wet_stretches(player, next))
+    for side in Side.all {
+      expect tab.count(css(".arrow.to-{side.name}")) == if water == side { 1 } else { 0 }
+    }
+
+    is_out_of_view = side_beyond(player, screen, [(next.left, next.right)]) is not none
+    if water is not none { arrows += 1 } else if is_out_of_view { kept_secret += 1 }
+
+    // She turns toward step 28, which brings only its dry end into view.
+    if on == 27 {
+      player.show_frame(["right"])
+      settle_in(edit player, 390, 800)
+      expect side_beyond(player, screen, [(next.left, next.right)]) is none
+      expect_arrow(tab, :right, 400.0 + (70.0 - 67.0) * 0.78)
+    }
+  }
+
+  expect arrows > 0 and kept_secret > 0
 }
 
 // In tower 2 she starts at 844, and step 1 is from 688 to 784. This walks her to 100.
