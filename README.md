@@ -42,11 +42,12 @@ towers, and `?tower=12` links to one.
   any since then. Other water that arrives while she's in the air doesn't count against her.
 - A drop is *hers* once she has flung or spilled it. It stays hers as it runs, drips or bounces,
   until it drains or is caught again.
-- While she stands or walks, and all of the next step is off one side of the screen, a small pink
-  arrow at that edge points to it, with its tip level with the step's top. The *next* step is the
-  one after the step or floor that she's on, even after a fall. The arrow goes as soon as any of
-  that step is in view, or she's in the air. There's none on the title, at the top, or in a window
-  that shows both walls. Like the other hints, it stays behind the pause menu.
+- While she stands or walks, a small pink arrow points to the water on the next step, if there's
+  some and all of it is off the same side of the screen. It's at that edge, with its tip level with
+  the step's top. The *next* step is the one after the step or floor that she's on, even after a
+  fall. The step's dry part never counts. The arrow goes as soon as the step has dried, any wet spot
+  of it is in view, or she's in the air. There's none on the title, at the top, or in a window that
+  shows both walls. Like the other hints, it stays behind the pause menu.
 
 ## Draughts
 
@@ -175,12 +176,14 @@ would panic.
 **The climb is won just when she lands on the roof.** That's proved, and so is that it stays won and
 stops the clock. That the results come then, and not a step earlier, is only tested.
 
-**An arrow always points to the side where the next step is, and is level with it.**
+**An arrow only points to water on the next step, and tells nothing of a dry place.**
 
-- Proved, wherever the screen's edges are: there's an arrow just when she's on a step and all of the
-  next one is beyond the left or right edge. It points to that side, at the height of the step's
-  top. While she's on the screen, it never sends her away from the step. There's none once the climb
-  is won, or if both walls are in view.
+- Proved, wherever the screen's edges are: there's an arrow just when she's on a step, some spots of
+  the next one show water, and all of those are beyond the same edge, left or right. It points to
+  that side, at their height. While she's on the screen, it never sends her away from them. There's
+  none once the climb is won, or if both walls are in view.
+- Proved: if the same spots show water on the next step in two games, they get the same arrow,
+  however their dry places differ.
 - Checked by the compiler: finding the arrow only reads the game, so it can't change a climb.
 - Only tested: that those edges are the ones that the canvas shows, as the camera moves and after a
   resize, where the arrow is drawn, its size, and that the title has none. So is that it's clear of
@@ -189,22 +192,23 @@ stops the clock. That the results come then, and not a step earlier, is only tes
 
 **Nothing but water and the climber shows until the top.** The mist and the pool count as water.
 There's also a second of sparks at a landing on faith, and the figures and hints over the canvas.
-The arrow is one of those hints, and tells only the next step's side and height.
 
 - Proved: the *painters*, which draw the canvas, see the game through a `Sight`. That has the
   tower's steps and draughts just when the climb is won.
 - Checked by the compiler: nothing else draws on the canvas, and the game is private to
   `session.stet`. No file outside `rules/`, even that one, can call the builder or read a game's
   tower, except through a `Sight`.
+- Proved, as above: the arrow goes by nothing but water. That the page's arrow does too is tested on
+  every step of four storeys of tower 12, and as a spin's water comes and dries in tower 1.
 - Only tested: what the painters draw. The tests read the canvas's pixels:
   - In every storey of tower 1, wet spots shine, and dry steps, the walls and the air are plain
     dark. Dry steps stay dark in every frame of sample jumps, floats, spins and falls.
   - On a ride in towers 2 and 6, the draught's air is dark in every frame, and her scarf streams.
   - At the top of tower 1, every step and star shows. At the top of tower 12, all six draughts show
     with their arrows, and no star reaches over the roof where she stands.
-- Left to those tests: that no function of the rules gives a step or a draught away, beyond what the
-  arrow tells, and that nothing finds one by playing a copy of the game ahead. They read only the
-  canvas, and read the steps only in tower 1.
+- Left to those tests: that no other function of the rules gives a step or a draught away, and that
+  nothing finds one by playing a copy of the game ahead. They read only the canvas and the arrow,
+  and look for steps on the canvas only in tower 1.
 
 The controls, hints and figures are only tested, as is the solid backing that keeps water out of the
 storey's name and the figures. So are two rules for small screens, at twelve sizes each: no touch

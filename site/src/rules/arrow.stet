@@ -1,11 +1,11 @@
-// Points the way to the next step, when that's off the side of the screen.
+// Points the way to the water on the next step, when that's off the side of the screen.
 import ./game { Game }
 import ./steps { tile, tower_width }
 import ./wetness { Spot }
 
 pub type Side = left | right
 
-// This is all that the page is told of the step: which way it lies, and the height of its top.
+// This is all that the page is told of that water: which way it lies, and its height.
 pub data Arrow { side: Side, top: Int }
 
 // She's standing, and water shows on this spot of the step after hers. The time is the README's, so
@@ -54,8 +54,10 @@ pub fn arrow_for(game: Game, left: Int, right: Int) -> Arrow? {
 
   here = try game.climber.body.ground
   next = try game.tower.steps.get(here + 1)
-  if next.right <= left { return Arrow { side: :left, top: next.top } }
-  if next.left >= right { return Arrow { side: :right, top: next.top } }
+  wet = game.water.wetness.showing_on(next, game.now)
+  top = try wet.first()?.top
+  if wet.all(spot => spot.left + tile <= left) { return Arrow { side: :left, top } }
+  if wet.all(spot => spot.left >= right) { return Arrow { side: :right, top } }
   none
 }
 

@@ -50,6 +50,26 @@ fn spot_under(body: Body) -> Spot { Spot { left: body.x - body.x % tile, top: bo
 
 pub fn is_still_wet(wetted_at: Int, now: Int) -> Bool { now - wetted_at < drying_ticks }
 
+// The spots of a step that show water.
+pub fn Wetness.showing_on(self, step: Step, now: Int) -> List<Spot> {
+  claim every spot: Spot {
+    result.has(spot)
+      == (spot.top == step.top
+        and step.spans(spot.left)
+        and @marks.get(spot) is some(wetted_at)
+        and is_still_wet(wetted_at, now))
+  }
+
+  var spots = List<Spot>()
+  for spot, wetted_at in @marks {
+    if spot.top == step.top and step.spans(spot.left) and is_still_wet(wetted_at, now) {
+      spots.push(spot)
+    }
+  }
+
+  spots
+}
+
 // Some spot that's level with her feet, and within 16 pixels of them, was wetted after the tick
 // `since`. The number is the README's, so that a slip in the constant above is caught.
 pub spec fn Wetness.has_mark_near(self, feet: Body, since: Int) -> Bool {
