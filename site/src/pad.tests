@@ -1,23 +1,12 @@
-import test_tabs { BoundingBox, BrowserTab, css, open_blank_tab, role, wait }
+import test_tabs { BoundingBox, BrowserTab, css, role, wait }
 import ./paint/camera { Screen, following, pixels }
-import ./playing { begin, is_coat, is_her_at }
+import ./playing { begin, begin_by_touch, her_box, is_coat, is_her_at }
 import ./rules/builder { build, tower_count }
 import ./rules/reach { nearest_footing }
 
 with test_tabs
 
 const steering = "Walk left or right"
-
-fn begin_by_touch(width: Int, height: Int, address: Str = "/") -> BrowserTab {
-  tab = open_blank_tab()
-  tab.add_touch_screen()
-  tab.resize(width, height)
-  tab.set_frame_rate(20)
-  tab.visit(address)
-  tab.tap("Begin the climb")
-  wait(2s)
-  tab
-}
 
 test "the pad shows on a touch screen" { expect begin_by_touch(390, 800).is_visible("Spin") }
 
@@ -101,18 +90,6 @@ test "on a phone on its side, no button covers her at the start of tower 999, or
     her = find_her(tab)
     expect her.x < across < her.x + her.width
     expect buttons(tab).filter(button => button.overlaps(her)) == []
-  }
-}
-
-// Where she and her umbrella are on the screen, once the camera has settled.
-fn her_box(x: F64, y: F64, facing: Int, screen: Screen) -> BoundingBox {
-  camera = following(x, y, facing, screen)
-  view = camera.bounds(screen)
-  BoundingBox {
-    x: (x - 27.0 - view.left) * camera.zoom,
-    y: (view.top - y - 72.0) * camera.zoom,
-    width: 54.0 * camera.zoom,
-    height: 72.0 * camera.zoom,
   }
 }
 

@@ -1,6 +1,6 @@
 // Helpers for the tests that play the page.
-import test_tabs { BrowserTab, TestColor, open_blank_tab, role, wait }
-import ./paint/camera { drawn_at }
+import test_tabs { BoundingBox, BrowserTab, TestColor, open_blank_tab, role, wait }
+import ./paint/camera { Screen, drawn_at, following }
 import ./rules/autopilot { next_stride }
 import ./rules/builder
 import ./rules/climber { Stride }
@@ -23,6 +23,17 @@ pub fn begin(address: Str = "/") -> BrowserTab {
   tab
 }
 
+pub fn begin_by_touch(width: Int, height: Int, address: Str = "/") -> BrowserTab {
+  tab = open_blank_tab()
+  tab.add_touch_screen()
+  tab.resize(width, height)
+  tab.set_frame_rate(20)
+  tab.visit(address)
+  tab.tap("Begin the climb")
+  wait(2s)
+  tab
+}
+
 pub fn hold(tab: BrowserTab, key: Str, time: Duration) {
   tab.key_down(key)
   wait(time)
@@ -42,6 +53,18 @@ pub fn is_her_at(tab: BrowserTab, x: F64, y: F64 = 0.0) -> Bool {
 }
 
 pub fn is_coat(color: TestColor) -> Bool { color.r > 220 and color.g > 150 and color.b < 120 }
+
+// Where she and her umbrella are on the screen, once the camera has settled.
+pub fn her_box(x: F64, y: F64, facing: Int, screen: Screen) -> BoundingBox {
+  camera = following(x, y, facing, screen)
+  view = camera.bounds(screen)
+  BoundingBox {
+    x: (x - 27.0 - view.left) * camera.zoom,
+    y: (view.top - y - 72.0) * camera.zoom,
+    width: 54.0 * camera.zoom,
+    height: 72.0 * camera.zoom,
+  }
+}
 
 // Climbs tower 1 up to a step by the keys, and returns the game as the rules say that it went. It
 // leaves the window small, which is quicker to draw.

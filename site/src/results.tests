@@ -58,6 +58,13 @@ test "on any screen the results show that there are more storeys, and lead to th
     }
   }
 
+  // A time of 1:04 and 36 caught mustn't read as "1:0436".
+  tab.resize(390, 380)
+  (time, caught) =
+    (tab.bounding_box(css("dd", text: "1:04")), tab.bounding_box(css("dd", text: "36")))
+  expect not BoundingBox { ..time, width: time.width + 8.0 }.overlaps(caught)
+  expect is_in_view(tab, "Climb it again")
+
   tab.resize(390, 800)
   tab.scroll_by(css(".results"), 0.0, -2000.0)
   wait(100ms)
