@@ -1,11 +1,44 @@
-// Measures the page in small windows.
-import test_tabs { BoundingBox, BrowserTab, css, role, wait }
-import ./paint/camera { Screen }
-import ./playing { begin_by_touch, her_box, is_coat }
+// Measures the page in windows of all the sizes that README.md allows.
+import random
+import test_tabs { BoundingBox, BrowserTab, css, open_blank_tab, role, wait }
+import ./paint/camera { Screen, following }
+import ./playing { Player, begin_by_touch, her_box, is_coat }
+import ./rules/hints { Hint }
 
 with test_tabs
 
 const buttons = ".steering span, .actions button, .buttons button"
+
+// The smallest windows, and others that are drawn at random. Most are near the limits.
+fn window_sizes() -> List<(Int, Int)> {
+  var rng = random.new(1)
+  [(206, 457), (360, 380), (480, 320)].flat_map(((width, height)) => {
+    var sizes: List<(Int, Int)> = [(width, height)]
+    for most in [10, 25, 50, 75, 100, 150, 200, 300, 500, 900] {
+      (wider, taller) = (width + rng.below(most), height + rng.below(most))
+      sizes.extend([(wider, height), (width, taller), (wider, taller)])
+    }
+
+    sizes
+  })
+}
+
+fn in_each_window(tab: BrowserTab, is_touch: Bool, check: fn(Screen)) {
+  for (width, height) in window_sizes() {
+    tab.resize(width, height)
+    check(Screen { width: F64(width), height: F64(height), is_touch })
+  }
+}
+
+fn open_title(is_touch: Bool, address: Str) -> BrowserTab {
+  tab = open_blank_tab()
+  if is_touch { tab.add_touch_screen() }
+  tab.resize(250, 140)
+  tab.set_frame_rate(20)
+  tab.visit(address)
+  wait(200ms)
+  tab
+}
 
 fn is_on(box: BoundingBox, screen: Screen) -> Bool {
   box.x >= 0.0
@@ -44,4 +77,113 @@ test "a small phone has all of its controls and figures, and the hint leaves her
   tab.tap("Jump, and hold to float")
   wait(350ms)
   expect not is_coat(tab.color_at(role(:img), x, y))
+}
+
+// Wherever she stands, with the camera settled. From 100 pixels up, it rises with her.
+fn places() -> List<(F64, F64, Int)> {
+  [0.0, 48.0, 80.0, 100.0, 2000.0].flat_map(y => {
+    List.filled_by(45, index => F64(20 * index)).flat_map(x => [(x, y, -1), (x, y, 1)])
+  })
+}
+
+// All that an arrow could cover while she stands there. The next step is 12 to 136 pixels over her,
+// or 48 over the ground.
+fn arrow_boxes(x: F64, y: F64, facing: Int, screen: Screen) -> List<BoundingBox> {
+  camera = following(x, y, facing, screen)
+  view = camera.bounds(screen)
+  (lowest, highest) = if y == 0.0 { (48.0, 48.0) } else { (y + 12.0, y + 136.0) }
+  at_left = BoundingBox {
+    x: 0.0,
+    y: (view.top - highest) * camera.zoom - 14.0,
+    width: 28.0,
+    height: (highest - lowest) * camera.zoom + 28.0,
+  }
+
+  var boxes = List<BoundingBox>()
+  if view.left > 0.0 { boxes.push(at_left) }
+  if view.right < 880.0 {
+    boxes.push(BoundingBox { ..at_left, x: screen.width - 28.0 })
+  }
+
+  boxes
+}
+
+fn expect_climb_to_fit(tab: BrowserTab, screen: Screen) {
+  controls = tab.bounding_boxes(css(buttons))
+  expect controls.size == if screen.is_touch { 7 } else { 2 }
+  expect (screen, controls.filter(box => min(box.width, box.height) < 44.0)) == (screen, [])
+
+  fixed = controls + tab.bounding_boxes(css(".storey p, .storey h1, .figures p"))
+  parts = fixed + [tab.bounding_box(css(".hint"))]
+  expect (screen, parts.filter(box => not is_on(box, screen)), clashes(parts)) == (screen, [], [])
+  expect (screen, tab.overflows_horizontally(css(".storey *, .figures p, .hint")))
+    == (screen, false)
+  for (x, y, facing) in places() {
+    her = her_box(x, y, facing, screen)
+    expect (screen, x, y, parts.filter(box => box.overlaps(her))) == (screen, x, y, [])
+    for arrow in arrow_boxes(x, y, facing, screen) {
+      expect (screen, x, y, fixed.filter(box => box.overlaps(arrow))) == (screen, x, y, [])
+    }
+  }
+}
+
+// Nothing in a panel is cut off at the side, and no two of its `pieces` overlap.
+fn expect_panel_to_fit(tab: BrowserTab, screen: Screen, panel: Str, pieces: Str) {
+  frame = tab.bounding_box(css(panel))
+  boxes = tab.bounding_boxes(css("{panel} :is({pieces})"))
+  cut_off = boxes.filter(box => box.x < frame.x or box.x + box.width > frame.x + frame.width)
+  spills = tab.overflows_horizontally(css("{panel}, {panel} :is({pieces})"))
+  expect (screen, is_on(frame, screen), spills) == (screen, true, false)
+  expect (screen, cut_off, clashes(boxes)) == (screen, [], [])
+}
+
+fn expect_results_to_fit(tab: BrowserTab, screen: Screen) {
+  // The footer lies over whatever is scrolled under it, so it's measured by itself.
+  expect_panel_to_fit(tab, screen, ".results", "p, h1, dt, dd, .sound, li button")
+  expect_panel_to_fit(tab, screen, ".results", "footer button")
+  expect tab.bounding_boxes(css("footer button")).all(box => is_on(box, screen))
+
+  // Figures that touch would read as one number.
+  figures = tab.bounding_boxes(css(".results dl > div"))
+  expect (screen, clashes(figures.map(box => BoundingBox { ..box, width: box.width + 8.0 })))
+    == (screen, [])
+}
+
+test "in any window the title and the pause menu can be read" {
+  set_time_limit(10m)
+  is_touch = each(true, false)
+  tab = open_title(is_touch, "/?tower=999")
+  in_each_window(tab, is_touch, screen => {
+    expect_panel_to_fit(tab, screen, ".title", "p, h1, button, dt, dd")
+  })
+
+  tab.click("Begin the climb")
+  tab.click("Pause")
+  wait(1s)
+  in_each_window(tab, is_touch, screen => {
+    expect_panel_to_fit(tab, screen, ".pause", "p, h2, button, dt, dd, label")
+  })
+}
+
+// The climb is slow to play, so this one test has the results too.
+test "in any window all of the climb is in view and apart, and the results can be read" {
+  set_time_limit(15m)
+  is_touch = each(true, false)
+  tab = open_title(is_touch, "/")
+  tab.click("Begin the climb")
+  var player = Player(tab)
+
+  // These have the longest storey's name, and two digits on faith. An empty spin brings the
+  // longest hint.
+  expect Hint.all.max_by(hint => hint.text.size) == Hint.nothing_to_throw
+  for (step, storey) in [(17, "The Long Gallery"), (33, "The Drying Loft")] {
+    player.climb_to(step)
+    player.show_frame(["x"])
+    expect tab.is_visible(storey) and tab.is_visible(Hint.nothing_to_throw.text)
+    in_each_window(tab, is_touch, screen => expect_climb_to_fit(tab, screen))
+  }
+
+  player.climb_to(45)
+  wait(7s)
+  in_each_window(tab, is_touch, screen => expect_results_to_fit(tab, screen))
 }
