@@ -49,6 +49,16 @@ towers, and `?tower=12` links to one.
   of it is in view, or she's in the air. There's none on the title, at the top, or in a window that
   shows both walls. Like the other hints, it stays behind the pause menu.
 
+## Small windows
+
+The game fits any window of at least 206 by 457, 360 by 380 or 480 by 320, with touch or with keys.
+
+- Every button and figure of the climb is wholly in view, and none overlaps another. Those buttons
+  are at least 44 pixels each way.
+- Once the camera has settled, no hint covers her, a button or a figure, and no button covers her.
+- Nothing in the title, the pause menu or the results runs together or is cut off at the side. They
+  may scroll up and down.
+
 ## Draughts
 
 A draught is a fixed box of moving air within one storey, over the gap of one jump. That jump is too
@@ -187,8 +197,9 @@ stops the clock. That the results come then, and not a step earlier, is only tes
 - Checked by the compiler: finding the arrow only reads the game, so it can't change a climb.
 - Only tested: that those edges are the ones that the canvas shows, as the camera moves and after a
   resize, where the arrow is drawn, its size, and that the title has none. So is that it's clear of
-  the buttons and words, on the ground at six upright sizes. Where a smaller window puts it on one,
-  it lies on top and lets a touch through. That it's on top was only seen in a picture.
+  the buttons and figures once the camera has settled, and of the other hints on the ground at six
+  upright sizes. Where it does come onto one, it lies on top and lets a touch through. That it's on
+  top was only seen in a picture.
 
 **Nothing but water and the climber shows until the top.** The mist and the pool count as water.
 There's also a second of sparks at a landing on faith, and the figures and hints over the canvas.
@@ -210,12 +221,13 @@ There's also a second of sparks at a landing on faith, and the figures and hints
   nothing finds one by playing a copy of the game ahead. They read only the canvas and the arrow,
   and look for steps on the canvas only in tower 1.
 
-The controls, hints and figures are only tested, as is the solid backing that keeps water out of the
-storey's name and the figures. So are two rules for small screens, at twelve sizes each: no touch
-button covers her or her umbrella once the camera has settled, and the results show "More storeys"
-until the end of their list is in view. The smallest of those sizes is 320 by 568, either way up.
-REVIEWS.md lists bugs in smaller windows, and on a page that's enlarged by a pinch. The notes that
-are chosen for the sound have a test, but nobody has listened to them.
+**The controls, hints and figures are only tested,** and so is the solid backing that keeps water
+out of the storey's name and the figures.
+
+- The rules of "Small windows" are measured in 93 windows, with touch and with a mouse, in the
+  fonts that the tests find. The climb is measured with its longest hint and storey's name.
+- At twelve sizes, the results show "More storeys" until the end of their list is in view.
+- The notes that are chosen for the sound have a test, but nobody has listened to them.
 
 ## The code
 

@@ -234,16 +234,23 @@ test "on an upright touch screen the arrow is clear of every button and word" {
   }
 }
 
-test "where a small window puts the arrow on a button, a finger still gets the button" {
+// That's only until the camera has settled.
+test "where a resize puts the arrow on a button, a finger still gets the button" {
   set_time_limit(3m)
   tab = walk_away_by_touch()
-  tab.resize(390, 380)
-  wait(2s)
-  (button, arrow) = (tab.bounding_box("Spin"), tab.bounding_box(css(".arrow")))
+  tab.resize(330, 280)
+  wait(50ms)
+  jump = "Jump, and hold to float"
+  (button, arrow) = (tab.bounding_box(jump), tab.bounding_box(css(".arrow")))
   expect arrow.overlaps(button)
-  tab.finger_down("Spin", arrow.x + 2.0 - button.x, arrow.y + arrow.height / 2.0 - button.y)
+  tab.finger_down(jump, arrow.x + 2.0 - button.x, arrow.y + arrow.height - 2.0 - button.y)
+  tab.finger_up()
+
+  // There's no arrow while she's in the air.
   wait(200ms)
-  expect tab.has_text(role(:status), "There's nothing to throw.")
+  expect not has_arrow(tab)
+  wait(1s)
+  expect has_arrow(tab)
 }
 
 test "the arrow stays through a pause, and doesn't outlast the climb for even a frame" {

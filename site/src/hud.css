@@ -1,12 +1,20 @@
-header {
+.hud {
   position: absolute;
-  inset: 0 0 auto;
+  inset: 0;
+  display: flex;
+  flex-direction: column;
+  pointer-events: none;
+}
+
+header {
+  position: relative;
   display: grid;
   grid-template: "storey figures buttons" / 1fr auto auto;
   gap: 0.3rem 1.2rem;
   align-items: center;
   padding: 0.9rem clamp(1rem, 2.5vw, 2rem) 0.4rem;
   animation: appear 0.6s;
+  pointer-events: auto;
   user-select: none;
 }
 
@@ -30,8 +38,9 @@ h1 { font-size: 1.6rem }
 
 .figures {
   display: flex;
+  flex-wrap: wrap;
   grid-area: figures;
-  gap: 1.3rem;
+  gap: 0 1.3rem;
   font-size: 0.95rem;
   font-variant-numeric: tabular-nums;
 }
@@ -46,6 +55,8 @@ h1 { font-size: 1.6rem }
 .buttons {
   display: flex;
   grid-area: buttons;
+  gap: 2px;
+  --control-height: 44px;
 }
 
 .water { color: var(--water) }
@@ -66,11 +77,10 @@ h1 { font-size: 1.6rem }
 .gauge span { background: var(--water) }
 
 .hints {
-  position: absolute;
-  inset: auto 1rem 1.5rem;
+  position: relative;
   display: flex;
   justify-content: center;
-  pointer-events: none;
+  margin: auto 1rem 1.5rem;
 }
 
 .hint {
@@ -86,7 +96,7 @@ h1 { font-size: 1.6rem }
   animation: appear 0.4s;
 }
 
-/* The arrow is pink, since water is blue and stars are gold. A small window can put it on a button
+/* The arrow is pink, since water is blue and stars are gold. A moving camera can put it on a button
    or a hint, so it lies over them, and lets a touch through. */
 .arrow {
   position: absolute;
@@ -104,7 +114,7 @@ h1 { font-size: 1.6rem }
 @media (max-width: 680px) {
   header { grid-template: "storey buttons" "figures figures" / 1fr auto }
   h1 { font-size: 1.3rem }
-  .figures { justify-content: space-between; gap: 0.5rem }
+  .figures { justify-content: space-between; gap: 0 0.5rem }
   .gauge { width: 3.6rem }
   .hint { font-size: 0.9rem }
 }
@@ -116,12 +126,33 @@ h1 { font-size: 1.6rem }
   h1 { font-size: 1.15rem; white-space: nowrap }
 }
 
-/* The pad takes the bottom corners of a touch screen. */
+/* A phone with its page zoom turned up, or half of a phone's screen. */
+@media (width < 340px), (width < 568px) and (max-height: 420px) {
+  header { gap: 0 0.3rem; padding: 0.3rem 0.5rem }
+  h1 { font-size: clamp(0.85rem, 6.5vw, 1.15rem) }
+  .eyebrow { font-size: 0.7rem; letter-spacing: 0.05em }
+  .figures { font-size: 0.85rem }
+  .gauge { width: 2rem }
+}
+
+@media (width < 568px) and (max-height: 420px) {
+  header { grid-template: "storey buttons" "figures buttons" / 1fr auto }
+  .storey { display: flex; flex-wrap: wrap; align-items: baseline; gap: 0 0.6rem }
+}
+
+/* The pad takes the bottom corners of a touch screen, and the hint goes between them. */
 @media (pointer: coarse) {
-  .hints { inset: auto 170px 0.8rem }
+  .hints { margin: auto calc(2.36 * var(--pad-button)) 0.8rem }
   .hint { font-size: 0.85rem }
 }
 
-@media (pointer: coarse) and (orientation: portrait) {
-  .hints { inset: 6.4rem 1rem auto }
+/* Where that's too narrow, it goes under the header. */
+@media (pointer: coarse) and ((orientation: portrait) or ((width < 568px) and (height >= 380px))) {
+  .hints { margin: 0.7rem min(1rem, 4vw) auto }
+}
+
+/* In these windows a full-sized hint could reach her. */
+@media (width < 320px), (max-height: 480px), (max-width: 680px) and (orientation: landscape) {
+  .hints { margin-bottom: 0.4rem }
+  .hint { gap: 0.5rem; min-height: 0; padding: 0.35rem 0.6rem; font-size: 0.8rem; line-height: 1.25 }
 }

@@ -30,35 +30,37 @@ pub view Hud() {
   live held = session.umbrella.held
   live clock = clock_text(session.climb_ticks)
 
-  // The backing is solid, so that no wet floor runs through the words.
-  <header style.background-color="#040b13">
-    <div class="storey" key={session.storey.name}>
-      <p class="eyebrow">"Storey {Int(session.storey) + 1} of {Storey.all.size}"</p>
-      <h1>{session.storey.title}</h1>
+  <div class="hud">
+    // The backing is solid, so that no wet floor runs through the words.
+    <header style.background-color="#040b13">
+      <div class="storey" key={session.storey.name}>
+        <p class="eyebrow">"Storey {Int(session.storey) + 1} of {Storey.all.size}"</p>
+        <h1>{session.storey.title}</h1>
+      </div>
+      <div class="figures">
+        <p class="water">
+          <Icon name={icons.droplet}/>
+          <span class="gauge"><span style.width="{100 * @held / capacity}%"></span></span>
+          <span class="count">{@held.with_noun("drop", "drops")}</span>
+        </p>
+        <p class="faith"><Icon name={icons.sparkle}/>"{session.on_faith} on faith"</p>
+        <p role="timer">{@clock}</p>
+      </div>
+      <div class="buttons">
+        <SoundButton/>
+        <button class="ghost icon" aria-label="Pause" on.click={session.pause()}>
+          <Icon name={icons.pause}/>
+        </button>
+      </div>
+    </header>
+    <div class="hints" role="status">
+      if session.hint is some(hint) {
+        <p class="hint" key={hint.name}>
+          if button_for(hint) is some(button) { <Cap button={button}/> }
+          <span class="words">{hint.text}</span>
+        </p>
+      }
     </div>
-    <div class="figures">
-      <p class="water">
-        <Icon name={icons.droplet}/>
-        <span class="gauge"><span style.width="{100 * @held / capacity}%"></span></span>
-        <span class="count">{@held.with_noun("drop", "drops")}</span>
-      </p>
-      <p class="faith"><Icon name={icons.sparkle}/>"{session.on_faith} on faith"</p>
-      <p role="timer">{@clock}</p>
-    </div>
-    <div class="buttons">
-      <SoundButton/>
-      <button class="ghost icon" aria-label="Pause" on.click={session.pause()}>
-        <Icon name={icons.pause}/>
-      </button>
-    </div>
-  </header>
-  <div class="hints" role="status">
-    if session.hint is some(hint) {
-      <p class="hint" key={hint.name}>
-        if button_for(hint) is some(button) { <Cap button={button}/> }
-        <span class="words">{hint.text}</span>
-      </p>
-    }
   </div>
   <ArrowToNextStep/>
 }

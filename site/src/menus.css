@@ -74,3 +74,11 @@ h1 em { color: var(--water) }
 
 .pause label { flex: 1 }
 .pause form button { align-self: end; margin: 0 }
+
+/* A phone with its page zoom turned up. */
+@media (width < 320px) {
+  .title { padding-inline: 0.8rem }
+  .pause { width: calc(100% - 0.8rem); max-width: none; padding: 0.8rem }
+  .pause form { flex-wrap: wrap }
+  .pause label { flex-basis: 100% }
+}

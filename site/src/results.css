@@ -1,5 +1,6 @@
 /* framing.stet keeps the tower out of the room that this takes. */
 .results {
+  container-type: inline-size;
   position: absolute;
   top: 50%;
   right: 16px;
@@ -8,7 +9,7 @@
   gap: 0.8rem;
   width: calc(min(400px, 50%) - 16px);
   max-height: calc(100% - 24px);
-  padding: 1.4rem 1.4rem 0;
+  padding: 1.4rem min(1.4rem, 3vw) 0;
   overflow: auto;
   scroll-padding-bottom: 7rem;
   translate: 0 -50%;
@@ -24,11 +25,18 @@
 
 h1 { font-size: 1.9rem; line-height: 1.1 }
 p, dl, dd, ul { margin: 0 }
+
+/* These leave the corner to the sound button. */
+.eyebrow,
+h1 { margin-right: calc(var(--control-height) + 0.2rem) }
+
 .verdict { color: var(--faint); font-size: 0.92rem }
 
 dl {
   display: flex;
+  flex-wrap: wrap;
   justify-content: space-between;
+  gap: 0.3rem 0.8rem;
 }
 
 dt { color: var(--faint); font-size: 0.78rem }
@@ -39,6 +47,7 @@ ul { padding: 0; list-style: none }
 
 li {
   display: flex;
+  flex-wrap: wrap;
   align-items: center;
   justify-content: space-between;
   gap: 0.4rem;
@@ -62,6 +71,7 @@ li {
 
 .stars {
   display: flex;
+  flex: 1 0 55px;
   flex-wrap: wrap;
   justify-content: end;
   gap: 3px;
@@ -122,11 +132,18 @@ footer .more {
     gap: 0.55rem;
     width: auto;
     height: 42%;
-    padding: 1rem 1.2rem 0;
+    padding: 1rem min(1.2rem, 6vw) 0;
     translate: none;
     border-radius: 18px 18px 0 0;
   }
 
   h1 { font-size: 1.5rem }
   footer { padding-bottom: 0.7rem }
+}
+
+@container (width < 15rem) {
+  h1 { font-size: 1.25rem }
+  dl > div { flex: 1 0 40% }
+  footer { gap: 0.4rem; padding-bottom: 0.5rem }
+  footer button { padding-inline: 0.3rem; line-height: 1.1; white-space: normal }
 }

@@ -11,7 +11,7 @@ const least_height = 560.0
 // end. These are in the screen's pixels, with 8 to spare.
 const pad_row_height = 98.0
 const spin_button_top = 166.0
-const spin_button_inset = 88.0
+const spin_button_inset = 97.0
 
 pub data Screen { width: F64, height: F64, is_touch: Bool = false }
 
