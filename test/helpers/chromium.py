@@ -22,13 +22,11 @@ class QuietHandler(http.server.SimpleHTTPRequestHandler):
 
 
 class Page:
-    """One tab, which is driven by the DevTools protocol."""
+    """One tab at a time, which is driven by the DevTools protocol."""
 
     def __init__(self, connection, origin):
         self.connection, self.origin = connection, origin
-        self.unread, self.last_id, self.session = b"", 0, None
-        target = self.call("Target.createTarget", url="about:blank")["targetId"]
-        self.session = self.call("Target.attachToTarget", targetId=target, flatten=True)["sessionId"]
+        self.unread, self.last_id, self.target, self.session = b"", 0, None, None
 
     def call(self, method, **params):
         self.last_id += 1
@@ -68,10 +66,14 @@ class Page:
         self.wait_until("document.getAnimations().length === 0")
 
     def visit(self, address, width=390, height=800):
-        """Loads the page on a phone."""
+        """Loads the page on a phone, in a new tab, so that no zoom or gesture carries over."""
+        self.session = None
+        if self.target:
+            self.call("Target.closeTarget", targetId=self.target)
+        self.target = self.call("Target.createTarget", url="about:blank")["targetId"]
+        self.session = self.call("Target.attachToTarget", targetId=self.target, flatten=True)["sessionId"]
         self.call("Emulation.setDeviceMetricsOverride", width=width, height=height, deviceScaleFactor=1, mobile=True)
         self.call("Emulation.setTouchEmulationEnabled", enabled=True, maxTouchPoints=5)
-        self.call("Page.navigate", url="about:blank")
         self.call("Page.navigate", url=self.origin + address)
         self.wait_for(".title")
         self.settle()
