@@ -12,6 +12,7 @@ has only been tried in Chromium.
     stet run --watch    # serves it at http://127.0.0.1:8080 (needs Node 22.15 or later)
     stet prove
     stet test           # needs Chromium, and takes a few minutes
+    stet test --scripts # also runs test/, which needs Python 3
     stet release        # writes the site to site/dist
 
 ## How to play
@@ -58,6 +59,9 @@ The game fits any window of at least 206 by 457, 360 by 380 or 480 by 320, with 
 - Once the camera has settled, no hint covers her, a button or a figure, and no button covers her.
 - Nothing in the title, the pause menu or the results runs together or is cut off at the side. They
   may scroll up and down.
+
+A pinch enlarges the title, the pause menu and the results. A climb always fills just what's on the
+screen, however the page was left, and no finger zooms it.
 
 ## Draughts
 
@@ -226,6 +230,8 @@ out of the storey's name and the figures.
 
 - The rules of "Small windows" are measured in 93 windows, with touch and with a mouse, in the
   fonts that the tests find. The climb is measured with its longest hint and storey's name.
+- A script pinches and drags the built page at random, at 390 by 800, and expects the climb's
+  controls to be where they were. No real phone was tried.
 - At twelve sizes, the results show "More storeys" until the end of their list is in view.
 - The notes that are chosen for the sound have a test, but nobody has listened to them.
 
@@ -238,7 +244,9 @@ out of the storey's name and the figures.
   steps.
 - `site/src/` has the state (`session`, `input`), the frame loop (`stage`), where the camera looks
   (`framing`), the sound and the views. `hud` lays the arrow over the canvas, from
-  `rules/arrow.stet` and the part of the tower that `stage` last drew.
+  `rules/arrow.stet` and the part of the tower that `stage` last drew. `pinch` follows the part
+  of an enlarged page that's on the screen.
+- `test/` has scripts that drive the built page in Chromium, for what a page test can't set up.
 
 It uses Stet's look, icons and dialog. It leaves out widgets/shortcuts, which runs a command at a
 press where the game needs to know what's held, and extra/zoomable, which would enlarge the canvas's

@@ -38,12 +38,14 @@ body {
   height: 100%;
 }
 
-.game > canvas { touch-action: none }
+/* No finger scrolls or zooms during a climb. */
+.game.climbing { touch-action: none }
 
 .game {
   --secondary: rgb(159 220 255 / 0.12);
   color: var(--ink);
   outline: none;
+  transform-origin: 0 0;
 }
 
 h1,

@@ -3,12 +3,24 @@ import ./hud { Hud }
 import ./input
 import ./menus { PauseMenu, Title }
 import ./pad { Pad }
+import ./pinch
 import ./results { Results }
 import ./session
 import ./stage { Stage }
 
 view Page() {
-  <main class="game dark" on.keydown={press_key(event)} on.keyup={input.release(event.code)}>
+  // The menus can be read enlarged, but all of a climb has to be on the screen.
+  live filled = if session.phase == :climbing { pinch.on_screen } else { pinch.Part {} }
+
+  <main
+    class="game dark"
+    class.climbing={session.phase == :climbing}
+    style.translate="{@filled.left}px {@filled.top}px"
+    style.scale="{@filled.share}"
+    on.mount={pinch.follow()}
+    on.keydown={press_key(event)}
+    on.keyup={input.release(event.code)}
+  >
     <Stage/>
     if session.phase == :title { <Title/> }
     if session.phase is :climbing | :paused { <Hud/> }
