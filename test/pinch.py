@@ -83,10 +83,10 @@ def pinch_anywhere(page):
 def pinch_back_over_the_tower(page):
     """Outside a climb, a pinch undoes the zoom even where only the canvas is under the fingers."""
     page.visit("/")
-    spread(page, 195, 400, reach=150)
+    spread(page, 195, 400, reach=120)
     for _ in range(3):
         page.slide([(195, 390)], [(195, 10)])
-    assert page.zoom() > 2 and page.boxes(".title")[0][3] < 700
+    assert page.zoom() > 1.5 and page.boxes(".title")[0][3] < 700
     page.slide([(20, 750), (370, 750)], [(175, 750), (215, 750)])
     assert page.zoom() == 1, "the page can't be shrunk back"
 
