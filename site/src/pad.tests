@@ -38,6 +38,34 @@ test "a thumb can slide from right to left, and a canceled touch lets go" {
   expect is_her_at(tab, 284.0 + 48.0 + 25.6 - 240.0)
 }
 
+// Unlike `tab.tap`, this leaves any other finger where it is.
+fn tap_with(tab: BrowserTab, button: Str, finger: Int) {
+  tab.finger_down(button, 22.0, 22.0, finger: finger)
+  wait(50ms)
+  tab.finger_up(finger: finger)
+  wait(200ms)
+}
+
+test "a second finger turns the sound off and pauses, while the first holds left" {
+  tab = begin_by_touch(1000, 560)
+  tab.finger_down(role(:group, steering), 30.0, 36.0)
+  tap_with(tab, "Turn sound off", 2)
+  wait(500ms)
+  expect tab.is_visible("Turn sound on")
+
+  // By the pause she has walked for a second, which is 192 pixels with the skid that's to come.
+  wait(200ms)
+  tap_with(tab, "Pause", 2)
+  expect tab.is_visible("Keep climbing") and is_her_at(tab, 106.0)
+  tab.finger_up()
+  wait(1s)
+  expect tab.is_visible("Keep climbing")
+
+  tab.tap("Keep climbing")
+  wait(2s)
+  expect tab.is_visible("Turn sound on") and is_her_at(tab, 284.0 - 192.0)
+}
+
 test "the umbrella's buttons turn it and spin it" {
   tab = begin_by_touch(390, 800)
   tab.tap("Spin")
