@@ -26,8 +26,8 @@ has only been tried in Chromium.
 | Esc | Pause, start again or choose another tower. |
 
 The letters go by their places on a US keyboard, and the key that types X always spins. A touch
-screen gets buttons, and the camera keeps her clear of them wherever she stands. There are 999
-towers, and `?tower=12` links to one.
+screen gets buttons, and the camera keeps her clear of them wherever she stands. Pause and the sound
+button take a tap while another finger is down. There are 999 towers, and `?tower=12` links to one.
 
 - The umbrella holds 36 drops. It can't float while it's a bowl, and turning it back spills it. A
   spin that empties it turns it back too, even in mid-air.
