@@ -1,5 +1,5 @@
 #!/usr/bin/env python3
-"""What's laid over the tower has to stand out from it, in any theme."""
+"""Every icon of the title and the climb has to stand out from what's behind it, in any theme."""
 import sys
 
 sys.dont_write_bytecode = True
@@ -77,8 +77,12 @@ def freeze(page):
 with open_page() as page:
     for theme in THEMES:
         open_title(page, theme)
+        freeze(page)
+        expect_to_stand_out(page, "svg", theme)
+
+        open_title(page, theme)
         walk_until_the_arrow_shows(page)
         freeze(page)
-        expect_to_stand_out(page, ".arrow svg", theme)
+        expect_to_stand_out(page, "svg", theme)
         if theme[0] == "none":
             assert PINK in pixels(page, *page.boxes(".arrow"))
