@@ -48,7 +48,8 @@ button take a tap while another finger is down. There are 999 towers, and `?towe
   the step's top. The *next* step is the one after the step or floor that she's on, even after a
   fall. The step's dry part never counts. The arrow goes as soon as the step has dried, any wet spot
   of it is in view, or she's in the air. There's none on the title, at the top, or in a window that
-  shows both walls. Like the other hints, it stays behind the pause menu.
+  shows both walls. Like the other hints, it stays behind the pause menu. It stays pink in a
+  high-contrast theme.
 
 ## Small windows
 
@@ -232,6 +233,8 @@ out of the storey's name and the figures.
   fonts that the tests find. The climb is measured with its longest hint and storey's name.
 - A script pinches and drags the built page at random, at 390 by 800, and expects the climb's
   controls to be where they were. No real phone was tried.
+- Another script finds a contrast of at least 3 to 1 for the arrow, and every other icon of the
+  title and the climb, in a light and a dark theme, with and without forced colors.
 - At twelve sizes, the results show "More storeys" until the end of their list is in view.
 - The notes that are chosen for the sound have a test, but nobody has listened to them.
 

@@ -103,6 +103,7 @@ h1 { font-size: 1.6rem }
   z-index: 1;
   translate: 0 -50%;
   color: #ff7ad1;
+  forced-color-adjust: none; /* A theme can't recolor the dark canvas behind it. */
   pointer-events: none;
   animation: appear 0.2s;
 }

@@ -13,6 +13,11 @@
   font: 600 0.8rem / 1 var(--font-sans);
 }
 
+/* A theme's ink needs the theme's own backing, and on the title there's only the dark canvas. */
+@media (forced-colors: active) {
+  .cap { background: Canvas }
+}
+
 .for-touch { display: none }
 .does-turn .for-touch { rotate: 180deg }
 
