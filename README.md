@@ -25,9 +25,10 @@ has only been tried in Chromium.
 | X or E | Spin, and fling up to 18 of the drops that she caught. |
 | Esc | Pause, start again or choose another tower. |
 
-The letters go by their places on a US keyboard, and the key that types X always spins. A touch
-screen gets buttons, and the camera keeps her clear of them wherever she stands. Pause and the sound
-button take a tap while another finger is down. There are 999 towers, and `?tower=12` links to one.
+The letters go by their places on a US keyboard, and the key that types X always spins. A pause lets
+go of every key. Touch buttons show only where touch is the main pointer, and the camera keeps her
+clear of them wherever she stands. Pause and the sound button take a tap while another finger is
+down. There are 999 towers, and `?tower=12` links to one.
 
 - The umbrella holds 36 drops. It can't float while it's a bowl, and turning it back spills it. A
   spin that empties it turns it back too, even in mid-air.
@@ -35,6 +36,7 @@ button take a tap while another finger is down. There are 999 towers, and `?towe
   One that an updraught has lifted also slips past once it has been in the air for 1.5 seconds, so
   that no flight lasts over 5.
 - A step stays wet for 14 seconds after the last drop has run over it.
+- From tower 6, the first wide gap may lead to a dry step.
 - She and the drops pass through steps from below. Each of the five storeys has a floor from wall to
   wall, so a fall costs one storey at most.
 - A landing is *on faith* if it's her first on that step, and she hadn't seen the place, which is

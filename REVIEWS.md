@@ -1,5 +1,8 @@
 # Reviews
 
+Bugs 1 to 5 below have been fixed, and the owner has answered the questions. README.md says what
+holds today.
+
 ## 2027-01-09, of 6ba2f09
 
 Three bugs, all on touch screens, and none in the game's rules. They were seen in the built page, in
