@@ -112,8 +112,7 @@ view IconButton(on.press, children: view(), ...button) {
 fn is_tap(handle: EventHandle) -> Bool {
   lift = browser.event_of(handle)?.as<TouchEvent>() else return false
   box = lift.current_target?.as<Element>()?.get_bounding_client_rect() else return false
-  lift.cancelable
-    and lift.changed_touches.any(finger => {
-      box.left <= finger.client_x <= box.right and box.top <= finger.client_y <= box.bottom
-    })
+  lift.cancelable and lift.changed_touches.any(finger => {
+    box.left <= finger.client_x <= box.right and box.top <= finger.client_y <= box.bottom
+  })
 }

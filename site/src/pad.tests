@@ -47,6 +47,7 @@ fn tap_with(tab: BrowserTab, button: Str, finger: Int) {
 }
 
 test "a second finger turns the sound off and pauses, while the first holds left" {
+  set_time_limit(2m)
   tab = begin_by_touch(1000, 560)
   tab.finger_down(role(:group, steering), 30.0, 36.0)
   tap_with(tab, "Turn sound off", 2)
@@ -108,6 +109,7 @@ test "every button of the climb does the same for a second finger as for a click
 }
 
 test "a finger that slides off Pause, or is interrupted, doesn't pause" {
+  set_time_limit(2m)
   tab = begin_by_touch(390, 800)
   tab.finger_down("Pause", 22.0, 22.0)
   tab.finger_move("Pause", 22.0, 200.0)

@@ -73,4 +73,11 @@ test "on any screen the results show that there are more storeys, and lead to th
   expect is_end_of_list_in_view(tab) and is_in_view(tab, "The Belfry")
   tab.tap("The Cistern")
   expect tab.attribute("The Cistern", "aria-pressed") == "true" and tab.is_visible("Whole tower")
+
+  // The sound button keeps its corner here, and a tap on it counts once.
+  tab.scroll_by(css(".results"), 0.0, -2000.0)
+  wait(100ms)
+  expect tab.bounding_box("Turn sound off").x > 320.0
+  tab.tap("Turn sound off")
+  expect tab.is_visible("Turn sound on")
 }
