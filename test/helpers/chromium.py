@@ -15,6 +15,9 @@ import time
 
 PATIENCE_SECONDS = 120
 
+# The seven buttons of a climb.
+CONTROLS = ".buttons button, .steering span, .actions button"
+
 
 class QuietHandler(http.server.SimpleHTTPRequestHandler):
     def log_message(self, *_):
@@ -114,6 +117,10 @@ class Page:
             ])
         self.touch("touchEnd")
         self.settle()
+
+    def spread(self, x, y, reach=85):
+        """Moves two fingers apart, until each is `reach` from this place."""
+        self.slide([(x - 40, y), (x + 40, y)], [(x - reach, y), (x + reach, y)])
 
     def press(self, key, code):
         for kind in ["keyDown", "keyUp"]:
