@@ -28,7 +28,8 @@ has only been tried in Chromium.
 The letters go by their places on a US keyboard, and the key that types X always spins. A pause lets
 go of every key. Touch buttons show only where touch is the main pointer, and the camera keeps her
 clear of them wherever she stands. Pause and the sound button take a tap while another finger is
-down. There are 999 towers, and `?tower=12` links to one.
+down, but the menus' own buttons ignore a second finger. Under forced colors the water gauge's bar
+doesn't show, though its count does. There are 999 towers, and `?tower=12` links to one.
 
 - The umbrella holds 36 drops. It can't float while it's a bowl, and turning it back spills it. A
   spin that empties it turns it back too, even in mid-air.
@@ -51,7 +52,7 @@ down. There are 999 towers, and `?tower=12` links to one.
   fall. The step's dry part never counts. The arrow goes as soon as the step has dried, any wet spot
   of it is in view, or she's in the air. There's none on the title, at the top, or in a window that
   shows both walls. Like the other hints, it stays behind the pause menu. It stays pink in a
-  high-contrast theme.
+  high-contrast theme. A floor may get an arrow, as any other step may.
 
 ## Small windows
 
@@ -61,7 +62,8 @@ The game fits any window of at least 206 by 457, 360 by 380 or 480 by 320, with 
   are at least 44 pixels each way.
 - Once the camera has settled, no hint covers her, a button or a figure, and no button covers her.
 - Nothing in the title, the pause menu or the results runs together or is cut off at the side. They
-  may scroll up and down.
+  may scroll up and down, and the smallest upright windows need a scroll to show the results'
+  figures.
 
 A pinch enlarges the title, the pause menu and the results. A climb always fills just what's on the
 screen, however the page was left, and no finger zooms it.
