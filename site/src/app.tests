@@ -24,6 +24,37 @@ test "she walks while a key is held, and stops when it's let go" {
   expect is_her_at(tab, start - 192.0) and not is_her_at(tab, start)
 }
 
+test "opposite keys cancel out, and she walks for as long as either of two like keys is held" {
+  tab = begin()
+  wait(2s)
+  tab.key_down("left")
+  hold(tab, "right", 1s)
+  expect is_her_at(tab, start)
+
+  tab.key_down("a")
+  wait(500ms)
+  tab.key_up("left")
+  wait(500ms)
+  tab.key_up("a")
+  wait(500ms)
+  expect is_her_at(tab, 92.0)
+}
+
+test "a key does nothing with Ctrl, Alt or Meta held, but Shift with X is a spin" {
+  tab = begin()
+  for modifier in ["ctrl", "alt", "meta"] {
+    for key in ["x", "down"] {
+      tab.press("{modifier}+{key}")
+      wait(200ms)
+      expect tab.is_visible("Wherever water runs, there's a step. Jump up.")
+    }
+  }
+
+  tab.press("shift+x")
+  wait(200ms)
+  expect tab.is_visible("There's nothing to throw. Turn the umbrella over, and catch some drips.")
+}
+
 test "she lands on the step that the water shows" {
   tab = begin()
   tab.press("space")
@@ -77,6 +108,17 @@ test "another tower can be chosen, and a reload keeps it" {
   expect not is_her_at(tab, start)
   tab.reload()
   expect tab.address() == "/?tower=999" and tab.texts(css(".title .eyebrow")) == ["Tower 999"]
+}
+
+test "the pause menu offers the next tower, and the first after the last" {
+  (number, next) = each((7, 8), (999, 1))
+  tab = begin("/?tower={number}")
+  tab.press("escape")
+  tab.click("Go there")
+  wait(200ms)
+  expect tab.address() == "/?tower={next}" and tab.count(role(:dialog)) == 0
+  tab.press("escape")
+  expect tab.is_visible("Paused in tower {next}")
 }
 
 test "an address with no such tower opens the first" {

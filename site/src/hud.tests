@@ -41,6 +41,21 @@ test "the umbrella fills under a drip, and each spin takes 18 drops from the cou
   expect drops_shown(tab) == 0
 }
 
+test "a spin and a turn in the same tick spill the water, and leave nothing to throw" {
+  set_time_limit(2m)
+  tab = begin()
+  hold(tab, "right", 250ms)
+  tab.press("down")
+  wait(6s)
+  expect drops_shown(tab) == 36
+
+  tab.press("x")
+  tab.press("down")
+  wait(50ms)
+  expect tab.texts(css(".water .count")) == ["0 drops"]
+  expect tab.has_text(role(:status), "There's nothing to throw.")
+}
+
 test "a spin with an empty umbrella says why nothing happened" {
   tab = begin()
   tab.press("x")

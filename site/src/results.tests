@@ -1,9 +1,35 @@
 import test_tabs { BoundingBox, BrowserTab, css, open_blank_tab, wait }
-import ./playing { climb_to }
+import ./playing { Player, begin, climb_to }
 
 with test_tabs
 
 const more = "More storeys"
+
+test verdict {
+  0 => "The water went ahead of you to every step. Choose a storey for a closer look."
+  1 => "Each star is a landing where no water showed as you took off. Choose one to look closer."
+  8 => "Each star is a landing where no water showed as you took off. Choose one to look closer."
+  9 => "What nerve! Each star is a landing where no water showed as you took off. Choose one to look closer."
+}
+
+test "the results of tower 999 wait for the daybreak, and lead to tower 1 or back to its foot" {
+  set_time_limit(10m)
+  (button, next) = each(("Next tower", 1), ("Climb it again", 999))
+  tab = begin("/?tower=999")
+  var player = Player.in_tower(tab, 999)
+  player.climb_to(45)
+  wait(3s)
+  expect tab.count(css(".results")) == 0
+  wait(1s)
+  expect tab.is_visible("The top of tower 999")
+
+  tab.click(button)
+  wait(200ms)
+  expect tab.address() == "/?tower={next}"
+  expect tab.texts(css(".figures p")) == ["0 drops", "0 on faith", "0:00"]
+  tab.press("escape")
+  expect tab.is_visible("Paused in tower {next}")
+}
 
 fn win_on_a_touch_screen() -> BrowserTab {
   tab = open_blank_tab()

@@ -63,6 +63,7 @@ fn expect_results(tab: BrowserTab, game: Game) {
   expect game.climb_ticks / 60 == 64
   expect tab.texts(css(".results dt")) == ["On faith", "Time", "Caught", "Flung"]
   expect tab.texts(css(".results dd")) == ["20", "1:04", "36", "18"]
+  expect tab.has_text(css(".verdict"), "What nerve! Each star is a landing where no water showed")
   expect tab.has_text(css(".verdict"), "a landing where no water showed as you took off.")
   expect tab.texts(css(".name"))[0] == "The Belfry"
   stars = [1, 2, 3, 4, 5].map(row => tab.texts(css("li:nth-child({row}) .star")).join(" "))
@@ -80,6 +81,17 @@ fn expect_closer_look(tab: BrowserTab, game: Game) {
   tab.click("Whole tower")
   wait(2500ms)
   expect_whole_staircase(tab, game)
+}
+
+// A second choice takes the place of the first, and choosing it again goes back to the whole tower.
+fn expect_one_choice_at_a_time(tab: BrowserTab) {
+  pressed = css("[aria-pressed=true]")
+  tab.click("Landing 5")
+  expect tab.texts(pressed) == ["5"]
+  tab.click("The Gutters")
+  expect tab.texts(pressed) == ["The Gutters"] and tab.is_visible("Whole tower")
+  tab.click("The Gutters")
+  expect tab.count(pressed) == 0 and not tab.is_visible("Whole tower")
 }
 
 // On a phone, a closer look leaves much of the tower off the sides of the screen.
@@ -118,6 +130,7 @@ test "at the top the whole staircase appears, with every landing made on faith" 
   expect_no_draught(tab)
   expect_results(tab, game)
   expect_closer_look(tab, game)
+  expect_one_choice_at_a_time(tab)
   expect_no_arrow_on_a_phone(tab)
   expect_fresh_start(tab)
 }

@@ -88,6 +88,13 @@ test "a spin that empties the umbrella in mid-air lets her float down" {
   expect game.climber.is_floating and game.water.umbrella.spilled == 0
 }
 
+test "a turn comes before a spin in the same tick, so every drop spills and none is flung" {
+  var game = holding(36)
+  game.advance(Controls { spins: true, turns: true })
+  umbrella = game.water.umbrella
+  expect (umbrella.held, umbrella.spilled, umbrella.thrown) == (0, 36, 0)
+}
+
 test "coming back to a step that she has stood on takes no more faith" {
   var game = small_game()
   climb_to(edit game, 2)
