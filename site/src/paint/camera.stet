@@ -1,7 +1,7 @@
 // Which part of the tower is on the screen. The painters work in the tower's pixels, with y up.
 import ../rules/body { Body }
 import ../rules/steps { px, tower_width }
-import ../rules/water { rim_radius }
+import ../rules/umbrella { rim_radius }
 
 // However small the window is, it shows at least this much, which has room for the widest gap.
 const least_width = 500.0

@@ -1,8 +1,7 @@
 // Paints the umbrella, either way up, and the water in it.
 import browser
 import math { pi }
-import ../rules/umbrella { Umbrella, capacity }
-import ../rules/water { rim_height, rim_radius }
+import ../rules/umbrella { Umbrella, capacity, rim_height, rim_radius }
 import ./brush { Pen, add_line, fade, glow, stroke_with }
 import ./camera { pixels }
 import ./figure { Pose }

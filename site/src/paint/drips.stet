@@ -3,8 +3,8 @@ import browser
 import math { pi, tau }
 import ../rules/body { Body }
 import ../rules/drop { Drop }
+import ../rules/leak { Leak }
 import ../rules/steps { tile }
-import ../rules/tower { Leak }
 import ../rules/water { Splash, Water, splash_ticks }
 import ../rules/wetness { Wetness, drying_ticks, is_still_wet }
 import ./brush { Pen, add_dot, add_line, fade, fill_oval, glow, noise, stroke_with }
@@ -117,7 +117,7 @@ pub fn paint_leaks(pen: Pen, view: Bounds, leaks: [Leak], now: Int) {
   for index, leak in leaks {
     (x, y) = (pixels(leak.x), pixels(leak.y))
     if leak.is_rain() or not view.shows(y) { continue }
-    swell = F64((now + index) % leak.period) / F64(leak.period)
+    swell = F64(leak.ticks_since_drip(index, now)) / F64(leak.period)
     glow(pen, x, y, 30.0, "80 175 255", 0.34)
     fill_oval(pen, x, y + 2.0, 6.0, 1.4, "rgb(150 220 255 / 0.7)")
     fill_oval(pen, x, y - swell, 2.0 + 0.6 * swell, 2.4 + 1.4 * swell, bright)

@@ -1,8 +1,9 @@
 // The tower as it was all along, cut open like a doll's house.
 import browser
 import math { pi }
+import ../rules/leak { Leak }
 import ../rules/steps { Step, px, tower_width }
-import ../rules/tower { Leak, Tower }
+import ../rules/tower { Tower }
 import ./brush { Pen, add_line, fade, fill_oval, glow, noise, stroke_with }
 import ./camera { Bounds, pixels }
 

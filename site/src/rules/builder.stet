@@ -2,11 +2,12 @@
 // and then has the whole tower checked.
 import random { Rng }
 import ./draught { Draught }
+import ./leak { Leak }
 import ./reach { can_hop, can_reach_next }
 import ./rides { draughts_for, has_room, leak_place, moves_with_rides, plan_rides }
 import ./steps { Lean, Step, floor_at, px, tile, tower_width }
 import ./storeys { Leap, Move, Storey }
-import ./tower { Leak, Tower }
+import ./tower { Tower }
 import ./watering { is_watered, spins_show_the_way }
 
 pub const tower_count = 999

@@ -26,6 +26,9 @@ pub data Drop {
   was_lifted: Bool = false,
 }
 
+// A number that looks random and is the same in every climb, to keep drops from going all alike.
+pub fn scatter(count: Int) -> Int { (count % 4093) * (count % 4093) * 7919 % 1_000_003 }
+
 pub fn Drop.is_running(self) -> Bool { @body.ground is not none }
 
 pub fn Drop.is_falling(self) -> Bool { @body.dy < 0 }

@@ -3,10 +3,12 @@ import ./body { Body, is_solid_move, is_supported, resting }
 import ./builder { TowerNumber }
 import ./climber { Climber, Stride }
 import ./drop { Drop }
+import ./leak { is_leaving_a_leak }
 import ./steps { px, tower_width }
 import ./storeys { Storey }
 import ./tower { Tower }
-import ./water { Water, is_at_umbrella, is_in_drain, is_leaving_a_leak, is_leaving_umbrella }
+import ./umbrella { is_at_umbrella, is_leaving_umbrella }
+import ./water { Water, is_in_drain }
 import ./wetness { Wetness }
 
 pub const ticks_in_a_second = 60

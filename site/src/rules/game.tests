@@ -1,8 +1,8 @@
 import ./autopilot { climb_to, next_stride, stand, walk_to }
 import ./builder { TowerNumber, tower_count }
+import ./leak { Leak }
 import ./reach
 import ./steps { Step, floor_at }
-import ./tower { Leak }
 
 // Only the first step has a leak, and its water runs away from the second.
 fn small_game() -> Game {

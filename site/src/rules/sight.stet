@@ -1,7 +1,8 @@
 // All that the painters are told of a game. Until the climb is won, it doesn't have the steps.
 import ./climber { Climber }
 import ./game { Game, Landing }
-import ./tower { Leak, Tower }
+import ./leak { Leak }
+import ./tower { Tower }
 import ./water { Water }
 
 pub type Sight {

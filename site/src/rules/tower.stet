@@ -1,12 +1,8 @@
 // A tower that can be climbed. The only way to get one is through `checked`.
 import ./draught { Draught }
+import ./leak { Leak }
 import ./reach { can_reach_next, is_in_reach }
 import ./steps { Step, floor_at, tower_width }
-
-// A leak drips once in `period` ticks, somewhere within `spread` to the right of `x`.
-pub data Leak { x: Int, y: Int, period: Int, spread: Int = 1 } where period > 0 and spread > 0
-
-pub fn Leak.is_rain(self) -> Bool { @spread > 1 }
 
 // The steps are in the order that they're climbed, from the ground to the roof.
 pub type Tower {

@@ -1,7 +1,52 @@
-// The umbrella, and the count of the water that has been through it.
+// The umbrella: its shape, and the count of the water that has been through it.
+import ./body { Body }
+import ./drop { Drop }
+import ./steps { px }
+
+// The rim's height is measured from her feet, and the bowl hangs below it.
+pub const rim_height = 54 * px
+pub const rim_radius = 26 * px
+pub const bowl_depth = 21 * px
+
+// A drop hits the umbrella in its mouth, which is a band about the rim. The band is deeper than a
+// drop and she can pass each other in one tick, so none slips through.
+const mouth_under_rim = 7 * px
+const mouth_over_rim = 14 * px
 
 pub const drops_in_a_spin = 18
 pub const capacity = 2 * drops_in_a_spin
+
+// Within the umbrella's width, and from the bottom of its bowl to the top of its mouth. The numbers
+// are written out, so that a slip in the constants above is caught.
+pub spec fn is_at_umbrella(holder: Body, drop: Body) -> Bool {
+  (drop.x - holder.x).abs() <= 26 * px and 33 * px <= drop.y - holder.y <= 68 * px
+}
+
+// The limit on its speed keeps a drop from starting there and being anywhere a tick later.
+pub spec fn is_leaving_umbrella(holder: Body, drop: Body) -> Bool {
+  is_at_umbrella(holder, drop)
+    and drop.ground is none
+    and drop.dx.abs() <= 10 * px
+    and drop.dy.abs() <= 10 * px
+}
+
+pub spec fn falls_into_umbrella(drop: Drop, holder: Body) -> Bool {
+  is_at_umbrella(holder, drop.body)
+    and drop.body.y - holder.y >= 47 * px
+    and drop.body.dy < 0
+    and not drop.is_flung
+}
+
+// A spin's own drops go past, or the nearest would come straight back in and show her nothing.
+pub fn is_hitting_umbrella(drop: Drop, holder: Body) -> Bool {
+  claim result == falls_into_umbrella(drop, holder)
+
+  above_rim = drop.body.y - holder.y - rim_height
+  drop.is_falling()
+    and not drop.is_flung
+    and (drop.body.x - holder.x).abs() <= rim_radius
+    and -mouth_under_rim <= above_rim <= mouth_over_rim
+}
 
 pub type Umbrella {
   pub readonly is_upturned: Bool = false,

@@ -1,46 +1,17 @@
-// All the water in the tower: in the air, on the steps and in the umbrella.
+// All the water in the tower: in the air, on the steps and in the umbrella. This keeps account of
+// every drop, and leaves it to other files to say how each one starts and moves.
 import ./body { Body, is_supported }
+import ./bounce { bounced_drop, can_bounce }
 import ./climber { Climber }
 import ./draught { Draught }
 import ./drop { Drop }
-import ./steps { Step, px, tile, tower_width }
-import ./tower { Leak }
-import ./umbrella { Umbrella }
+import ./leak { Leak, is_leaving_a_leak }
+import ./steps { Step, tower_width }
+import ./throws { spilled_drop, thrown_drop }
+import ./umbrella {
+  Umbrella, falls_into_umbrella, is_hitting_umbrella, is_leaving_umbrella, rim_height, rim_radius,
+}
 import ./wetness { Spot, Wetness, rests_on }
-
-// Where the umbrella is, measured from her feet. It's deeper than a drop and she can pass each
-// other in one tick, so none slips through.
-pub const rim_height = 54 * px
-pub const rim_radius = 26 * px
-const rim_depth = 21 * px
-
-// A wall or a step may send a drop back to the umbrella every time that it's shed. After this many
-// bounces it slips past, or the water would pile up for as long as she stood there.
-const most_bounces = 3
-
-// Each bounce could send a drop through an updraught again. So one that has been lifted slips past
-// after this long in the air, which leaves it time to land within 5 seconds.
-const last_bounce_ticks = 90
-
-// A spin throws a row of drops each way, this many pixels apart, which is less than the narrowest
-// step. They leave in an order that spreads out even a few of them.
-const throw_spacing = 33
-const throw_order = [3, 6, 2, 5, 1, 8, 4, 7, 0]
-const throw_ticks = 29
-
-// Within the umbrella's width, and from the bottom of its bowl to just over its rim. The numbers
-// are written out, so that a slip in the constants above is caught.
-pub spec fn is_at_umbrella(holder: Body, drop: Body) -> Bool {
-  (drop.x - holder.x).abs() <= 26 * px and 33 * px <= drop.y - holder.y <= 68 * px
-}
-
-// The limit on its speed keeps a drop from starting there and being anywhere a tick later.
-pub spec fn is_leaving_umbrella(holder: Body, drop: Body) -> Bool {
-  is_at_umbrella(holder, drop)
-    and drop.ground is none
-    and drop.dx.abs() <= 10 * px
-    and drop.dy.abs() <= 10 * px
-}
 
 // `step` is none for a drop that hit the umbrella.
 pub data Splash { x: Int, y: Int, tick: Int, step: Int?, is_flung: Bool = false }
@@ -83,13 +54,6 @@ pub spec fn Water.is_truthful(self, steps: [Step]) -> Bool {
     and every drop in @drops { is_supported(steps, drop.body) }
 }
 
-// At rest in the air at a leak, or at the wall if the leak is beyond it.
-pub spec fn is_leaving_a_leak(leaks: [Leak], drop: Body) -> Bool {
-  drop.ground is none and drop.dx == 0 and drop.dy == 0 and any leak in leaks {
-    drop.y == leak.y and min(leak.x, tower_width - 1) <= drop.x < max(leak.x + leak.spread, 1)
-  }
-}
-
 pub fn Water.drip(edit self, leaks: [Leak], now: Int) {
   claim (old @drops).is_prefix_of(@drops)
   claim every drop in @drops[old @drops.size..] {
@@ -97,16 +61,11 @@ pub fn Water.drip(edit self, leaks: [Leak], now: Int) {
   }
 
   for index, leak in leaks {
-    if (now + index) % leak.period != 0 { continue }
-    count = (now + index) / leak.period
-    body = Body(leak.x + scatter(count) % leak.spread, leak.y)
-    @drops.push(Drop { body, goes_right: count % 2 == 0 })
+    drop = leak.drop_at(index, now) else continue
+    @drops.push(drop)
     @leaked += 1
   }
 }
-
-// A number that looks random, and is the same in every climb.
-fn scatter(count: Int) -> Int { (count % 4093) * (count % 4093) * 7919 % 1_000_003 }
 
 pub spec fn is_in_drain(drop: Body) -> Bool {
   drop.ground is not none and (drop.x == 0 or drop.x == tower_width - 1)
@@ -311,44 +270,17 @@ pub fn Water.meet_umbrella(edit self, holder: Body, now: Int) {
       continue
     }
 
-    if drop.bounces < most_bounces
-        and not (drop.was_lifted and drop.air_ticks > last_bounce_ticks) {
+    if can_bounce(drop) {
       @splashes.push(splash)
-      @drops[index] = shed(drop, holder, now)
+      @drops[index] = bounced_drop(drop, holder, now)
     }
 
     index += 1
   }
 }
 
-spec fn falls_into_umbrella(drop: Drop, holder: Body) -> Bool {
-  is_at_umbrella(holder, drop.body)
-    and drop.body.y - holder.y >= 47 * px
-    and drop.body.dy < 0
-    and not drop.is_flung
-}
-
 spec fn catchable(drops: [Drop], umbrella: Umbrella, holder: Body) -> Int {
   min(drops.count(drop => falls_into_umbrella(drop, holder)), umbrella.room())
-}
-
-// A spin's own drops go past, or the nearest would come straight back in and show her nothing.
-fn is_hitting_umbrella(drop: Drop, holder: Body) -> Bool {
-  claim result == falls_into_umbrella(drop, holder)
-
-  above_rim = drop.body.y - holder.y - rim_height
-  drop.is_falling()
-    and not drop.is_flung
-    and (drop.body.x - holder.x).abs() <= rim_radius
-    and -rim_depth / 3 <= above_rim <= rim_depth * 2 / 3
-}
-
-fn shed(drop: Drop, holder: Body, now: Int) -> Drop {
-  offset = drop.body.x - holder.x
-  goes_right = if offset.abs() < 8 * px { drop.goes_right } else { offset > 0 }
-  speed = 150 + scatter(now) % 50
-  body = Body(drop.body.x, drop.body.y, dx: if goes_right { speed } else { -speed }, dy: 340)
-  Drop { ..drop, body, goes_right, bounces: drop.bounces + 1 }
 }
 
 // Whatever the umbrella held falls straight down past her.
@@ -367,11 +299,7 @@ pub fn Water.turn_umbrella(edit self, holder: Body) {
   }
 
   spill = @umbrella.turn_over()
-  for count in 0..spill {
-    x = holder.x - rim_radius + scatter(count + 50) % (2 * rim_radius)
-    body = Body(x, holder.y + rim_height - rim_depth, dy: -20 * count)
-    @drops.push(Drop { body, goes_right: count % 2 == 0, is_hers: true })
-  }
+  for place in 0..spill { @drops.push(spilled_drop(holder, place)) }
 }
 
 pub fn Water.start_spin(edit self) { @umbrella.start_spin() }
@@ -392,17 +320,4 @@ pub fn Water.spin(edit self, climber: Climber) {
 
   place = @umbrella.throw_drop() else return
   @drops.push(thrown_drop(climber, place))
-}
-
-// The first drop goes the way that she's facing. None rises higher than she can jump, or a step
-// overhead could take water that was meant for the gap.
-pub fn thrown_drop(climber: Climber, place: Int) -> Drop {
-  rank = throw_order[place / 2]
-  range = rank * throw_spacing + throw_spacing / 2
-  side = if place % 2 == 0 { climber.facing } else { -climber.facing }
-  dx = side * range * px / throw_ticks
-  body = Body(climber.body.x, climber.body.y + rim_height, dx, dy: 580 - range / 5)
-
-  // Neighbors run opposite ways, so that between them they find both ends of a step.
-  Drop { body, goes_right: rank % 2 == 0, is_flung: true, is_hers: true }
 }

@@ -2,7 +2,7 @@ import random { Rng }
 import ./body { resting }
 import ./builder { TowerNumber }
 import ./climber { Stride }
-import ./steps { floor_at }
+import ./steps { floor_at, px }
 import ./tower { Tower }
 import ./umbrella { capacity }
 

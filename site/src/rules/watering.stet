@@ -4,12 +4,12 @@ import ./body { Body, resting }
 import ./climber { Climber }
 import ./draught { Draught }
 import ./drop { Drop }
+import ./leak { Leak }
 import ./reach { nearest_footing }
 import ./steps { Step, px }
 import ./storeys { Move }
-import ./tower { Leak }
-import ./umbrella { drops_in_a_spin }
-import ./water { rim_height, thrown_drop }
+import ./throws { thrown_drop }
+import ./umbrella { drops_in_a_spin, rim_height }
 
 // A drop that hasn't reached the storey's floor by now is taken to be going round in circles.
 const longest_course_ticks = 20 * 60
