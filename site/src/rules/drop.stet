@@ -59,7 +59,6 @@ pub spec fn Drop.may_become(self, steps: [Step], draughts: [Draught], later: Dro
 }
 
 pub fn Drop.advance(edit self, steps: [Step], draughts: [Draught]) {
-  claim is_solid_move(steps, old @body, @body)
   claim (old self).may_become(steps, draughts, self)
   claim @air_ticks == if old @is_running() { 0 } else { old @air_ticks + 1 }
 

@@ -119,11 +119,13 @@ spec fn Game.has_no_stray_drop(self, before: Water) -> Bool {
 
 // Only such drops have wetted anything.
 spec fn Game.has_no_stray_mark(self, before: Water) -> Bool {
-  any moving: List<Drop> {
-    @water.has_wetted(before.wetness, @tower.steps, @tower.draughts, moving, @now)
-      and @water.has_wetted_for_her(before.her_wetness, @tower.steps, @tower.draughts, moving, @now)
-      and every drop in moving { @is_fair_start(before, drop) }
-  }
+  any moving: List<Drop> { @is_wetted_by(moving, before) }
+}
+
+spec fn Game.is_wetted_by(self, moving: [Drop], before: Water) -> Bool {
+  @water.has_wetted(before, :anyone, @tower.steps, @tower.draughts, moving, @now)
+    and @water.has_wetted(before, :her, @tower.steps, @tower.draughts, moving, @now)
+    and every drop in moving { @is_fair_start(before, drop) }
 }
 
 // Each drop of a tick ago has made one solid move, and is still there unless that took it to a
@@ -151,8 +153,10 @@ pub fn Game.idle(edit self) {
 
   @now += 1
   @water.drip(@tower.leaks, @now)
+  spec moving = @water.drops
   @water.flow(@tower.steps, @tower.draughts, @now)
   @water.meet_umbrella(@climber.body, @now)
+  prove @is_wetted_by(moving, old @water)
 }
 
 pub fn Game.advance(edit self, controls: Controls) {

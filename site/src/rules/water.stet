@@ -71,46 +71,36 @@ pub spec fn is_in_drain(drop: Body) -> Bool {
   drop.ground is not none and (drop.x == 0 or drop.x == tower_width - 1)
 }
 
-// The spot under each drop that rests on a step is freshly wet. No other mark has been made,
-// renewed or wiped, unless one of the drops that moved has drained there.
-pub spec fn Water.has_wetted(
-  self,
-  before: Wetness,
-  steps: [Step],
-  draughts: [Draught],
-  moving: [Drop],
-  now: Int,
-) -> Bool {
-  every spot: Spot {
-    mark = @wetness.marks.get(spot)
-    if @drops.any(drop => rests_on(drop.body, spot)) {
-      mark == now
-    } else {
-      mark == before.marks.get(spot)
-        or (mark == now and any drop: Drop {
-          has_drained(steps, draughts, moving, drop) and rests_on(drop.body, spot)
-        })
-    }
-  }
+// The drops that a set of marks is kept for.
+pub type Whose = anyone | her
+
+spec fn Whose.includes(self, drop: Drop) -> Bool { self == :anyone or drop.is_hers }
+
+spec fn Water.mark_at(self, spot: Spot, whose: Whose) -> Int? {
+  if whose == :her { @her_wetness.marks.get(spot) } else { @wetness.marks.get(spot) }
 }
 
-// The same holds of her own marks, with her own drops alone.
-pub spec fn Water.has_wetted_for_her(
+// The spot under each of those drops that rests on a step is freshly wet. No other mark has been
+// made, renewed or wiped, unless one of them has drained there as it moved.
+pub spec fn Water.has_wetted(
   self,
-  before: Wetness,
+  before: Water,
+  whose: Whose,
   steps: [Step],
   draughts: [Draught],
   moving: [Drop],
   now: Int,
 ) -> Bool {
   every spot: Spot {
-    mark = @her_wetness.marks.get(spot)
-    if @drops.any(drop => drop.is_hers and rests_on(drop.body, spot)) {
+    mark = @mark_at(spot, whose)
+    if @drops.any(drop => whose.includes(drop) and rests_on(drop.body, spot)) {
       mark == now
     } else {
-      mark == before.marks.get(spot)
+      mark == before.mark_at(spot, whose)
         or (mark == now and any drop: Drop {
-          drop.is_hers and has_drained(steps, draughts, moving, drop) and rests_on(drop.body, spot)
+          whose.includes(drop)
+            and has_drained(steps, draughts, moving, drop)
+            and rests_on(drop.body, spot)
         })
     }
   }
@@ -138,8 +128,8 @@ pub fn Water.flow(edit self, steps: [Step], draughts: [Draught], now: Int) {
   proved require @wetness.is_truthful(steps) and @her_wetness.is_truthful(steps)
   claim @is_truthful(steps)
   claim identical(@umbrella, old @umbrella)
-  claim @has_wetted(old @wetness, steps, draughts, old @drops, now)
-  claim @has_wetted_for_her(old @her_wetness, steps, draughts, old @drops, now)
+  claim @has_wetted(old self, :anyone, steps, draughts, old @drops, now)
+  claim @has_wetted(old self, :her, steps, draughts, old @drops, now)
 
   // A splash gives a step away too, so a new one is only where a drop has landed.
   claim every splash in @splashes {
@@ -149,18 +139,7 @@ pub fn Water.flow(edit self, steps: [Step], draughts: [Draught], now: Int) {
     }
   }
 
-  // Each drop has made a solid move, and none has gone but by a drain.
-  claim every drop in @drops {
-    any was in old @drops { was.may_become(steps, draughts, drop) }
-  }
-
-  claim every was in old @drops {
-    any drop: Drop {
-      was.may_become(steps, draughts, drop) and (@drops.has(drop) or is_in_drain(drop.body))
-    }
-  }
-
-  // They move one for one, so none is doubled, and each that reaches a drain is gone.
+  // Each drop makes one solid move, so none is doubled, and just those that reach a drain are gone.
   claim any moved: List<Drop> { @has_flowed(old @drops, steps, draughts, moved) }
 
   @splashes.retain(splash => now - splash.tick < splash_ticks)
@@ -187,22 +166,15 @@ pub fn Water.flow(edit self, steps: [Step], draughts: [Draught], now: Int) {
     any was in old @drops { was.may_become(steps, draughts, drop) }
   }
 
-  prove every spot: Spot {
-    @wetness.marks.get(spot)
-      == if moved.any(drop => rests_on(drop.body, spot)) {
-        some(now)
-      } else {
-        (old @wetness.marks).get(spot)
-      }
-  }
-
-  prove every spot: Spot {
-    @her_wetness.marks.get(spot)
-      == if moved.any(drop => drop.is_hers and rests_on(drop.body, spot)) {
-        some(now)
-      } else {
-        (old @her_wetness.marks).get(spot)
-      }
+  prove every whose: Whose {
+    every spot: Spot {
+      @mark_at(spot, whose)
+        == if moved.any(drop => whose.includes(drop) and rests_on(drop.body, spot)) {
+          some(now)
+        } else {
+          (old self).mark_at(spot, whose)
+        }
+    }
   }
 
   prove every splash in @splashes {
