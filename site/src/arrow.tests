@@ -4,7 +4,7 @@ import test_tabs { BrowserTab, css, open_blank_tab, role, wait }
 import ./paint/camera { Screen, drawn_at, following, pixels }
 import ./playing { Player, begin }
 import ./rules/arrow { Side }
-import ./rules/autopilot { tower_of }
+import ./rules/questions { tower_of }
 import ./rules/steps { Step, px, tile }
 
 with test_tabs

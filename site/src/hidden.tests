@@ -1,11 +1,10 @@
 // Reads the canvas all the way up a tower, and compares it with where the rules have the water.
 import test_tabs { BrowserTab, TestColor, css, role }
 import ./playing { Player, begin, brightness, is_coat }
-import ./rules/autopilot { tower_of }
 import ./rules/draught { Draught, still }
 import ./rules/game { Game, Point }
+import ./rules/questions { dry_draughts, tower_of }
 import ./rules/steps { Step, px, tile }
-import ./rules/watering { dry_draughts }
 import ./rules/wetness { Spot }
 
 with test_tabs

@@ -87,7 +87,7 @@ pub type Player {
 
 // She's at the foot of the tower that the page has open, and has done nothing yet.
 pub fn Player.in_tower(tab: BrowserTab, number: builder.TowerNumber) -> Player {
-  var player = Player { tab, game: Game(builder.build(number)) }
+  var player = Player { tab, game: Game.in_tower(number) }
 
   // The water has had its head start, and 200 ms on the title. Its timing decides where the
   // drops go that bounce off her umbrella.

@@ -1,14 +1,13 @@
 import ./rules/autopilot { next_stride }
-import ./rules/builder
 import ./rules/climber { Stride }
 import ./rules/game { Controls }
 import ./rules/reach { steer }
-import ./rules/riding { at_first_draught }
+import ./rules/situations { at_first_draught }
 
 expect pitch(5).is_near(523.25, 0.1) and pitch(4).is_near(440.0, 0.1)
 
 test "a climb has one chime for each landing on faith, one fanfare, and no note that's too loud" {
-  var game = Game(builder.build(1))
+  var game = Game.in_tower(1)
   var notes = List<Note>()
   while game.now < 6000 {
     before = Before.of(game)

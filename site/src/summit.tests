@@ -2,9 +2,9 @@ import test_tabs { BrowserTab, TestColor, css, role, wait }
 import ./framing { beside_results }
 import ./paint/camera { Screen, pixels }
 import ./playing { Player, begin, brightness, climb_to }
-import ./rules/autopilot { tower_of }
 import ./rules/draught { Draught }
 import ./rules/game { Game, Point }
+import ./rules/questions { stars, tower_of }
 import ./rules/steps { px }
 
 with test_tabs
@@ -31,7 +31,7 @@ fn expect_whole_staircase(tab: BrowserTab, game: Game) {
 fn expect_a_star_for_each_landing(tab: BrowserTab, game: Game) {
   // She leaps for these in the dark. Her umbrella sheds a drop on 20 and 37 before she gets there.
   dry_steps = [10, 12, 13, 15, 20, 24, 27, 28, 29, 30, 32, 33, 34, 37, 38, 39, 41, 42, 43, 44]
-  expect game.landings_on_faith.map(landing => landing.step) == dry_steps
+  expect stars(game) == dry_steps
   for landing in game.landings_on_faith {
     // The last one sits 5 pixels lower, to stay under the roof.
     expect is_gold(
@@ -66,8 +66,8 @@ fn expect_results(tab: BrowserTab, game: Game) {
   expect tab.has_text(css(".verdict"), "What nerve! Each star is a landing where no water showed")
   expect tab.has_text(css(".verdict"), "a landing where no water showed as you took off.")
   expect tab.texts(css(".name"))[0] == "The Belfry"
-  stars = [1, 2, 3, 4, 5].map(row => tab.texts(css("li:nth-child({row}) .star")).join(" "))
-  expect stars == ["14 15 16 17 18 19 20", "7 8 9 10 11 12 13", "5 6", "1 2 3 4", ""]
+  rows = [1, 2, 3, 4, 5].map(row => tab.texts(css("li:nth-child({row}) .star")).join(" "))
+  expect rows == ["14 15 16 17 18 19 20", "7 8 9 10 11 12 13", "5 6", "1 2 3 4", ""]
 }
 
 // A closer look puts the landing in the middle of the free space, with its star just over it.

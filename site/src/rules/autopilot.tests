@@ -3,10 +3,6 @@ import ./climber { Stride }
 import ./game { Controls, Game }
 import ./reach { can_hop, nearest_footing, steer }
 import ./steps { px }
-import ./tower { Tower }
-
-// The page can't read this, but its tests need to.
-pub fn tower_of(game: Game) -> read Tower { game.tower }
 
 // Walks to the take-off for the next step, and jumps from there.
 pub fn next_stride(game: Game) -> Stride {

@@ -2,9 +2,9 @@
 // and then has the whole tower checked.
 import random { Rng }
 import ./draught { Draught }
+import ./draught_placing { draughts_for, has_room, leak_place, moves_with_rides, plan_rides }
 import ./leak { Leak }
 import ./reach { can_hop, can_reach_next }
-import ./rides { draughts_for, has_room, leak_place, moves_with_rides, plan_rides }
 import ./steps { Lean, Step, floor_at, px, tile, tower_width }
 import ./storeys { Leap, Move, Storey }
 import ./tower { Tower }

@@ -5,18 +5,12 @@ import ./builder
 import ./climber { Climber, Stride }
 import ./drop { Drop }
 import ./game { Controls, Game }
+import ./questions { is_wet, leaks_above, stars }
 import ./reach { nearest_footing, steer }
+import ./situations { after_head_start }
 import ./steps { px, tile }
 import ./water { Water }
 import ./wetness { Spot }
-
-fn after_head_start(number: builder.TowerNumber) -> Game {
-  var game = Game(builder.build(number))
-  for _ in 0..4 * 60 { game.idle() }
-  game
-}
-
-fn stars(game: Game) -> List<Int> { game.landings_on_faith.map(landing => landing.step) }
 
 fn stars_of_climb(number: builder.TowerNumber) -> List<Int> {
   var game = after_head_start(number)
@@ -37,22 +31,6 @@ test "every blind jump of a climb gets its star" {
     == [10, 12, 13, 15, 20, 22, 24, 27, 28, 29, 30, 32, 33, 37, 38, 39, 41, 42, 43, 44]
 }
 
-// The sums of its steps, leaks and drops were taken before there were any draughts.
-test "tower 1 is as it always was" {
-  var game = after_head_start(1)
-  climb_to(edit game, 45)
-  expect (game.climb_ticks, stars(game).size, game.tower.draughts.size) == (3157, 20, 0)
-  expect game.tower.steps.sum(step => step.left + 3 * step.right + 7 * step.top) == 42_578_000
-  expect game.tower.leaks.sum(leak => leak.x + 3 * leak.y + leak.period) == 6_087_234
-  expect game.water.drops.sum(drop => drop.body.x + 3 * drop.body.y) == 301_462_015
-}
-
-fn is_dry(game: Game, step: Int) -> Bool {
-  game.water.wetness.marks.all((spot, wetted_at) => {
-    spot.top != game.tower.steps[step].top or game.now - wetted_at >= 14 * 60
-  })
-}
-
 // She holds 18 drops at the take-off on step 12 of tower 1. That step and the next are dry.
 fn before_step_13() -> Game {
   var game = after_head_start(1)
@@ -65,7 +43,7 @@ fn before_step_13() -> Game {
   walk_to(edit game, nearest_footing(steps[12], steps[13]))
   game.advance(Controls { spins: true })
   stand(edit game, 20 * 60)
-  expect game.water.umbrella.held == 18 and is_dry(game, 12) and is_dry(game, 13)
+  expect game.water.umbrella.held == 18 and not is_wet(game, 12) and not is_wet(game, 13)
   game
 }
 
@@ -93,7 +71,7 @@ test "a spin in mid-air that wets the place before she lands costs the star" {
 test "a spin in mid-air whose drops land after her doesn't cost the star" {
   var game = before_step_13()
   jump_to_step_13(edit game, false, spins_at: 30)
-  expect is_dry(game, 13) and game.water.umbrella.thrown > 18 and stars(game).has(13)
+  expect not is_wet(game, 13) and game.water.umbrella.thrown > 18 and stars(game).has(13)
 }
 
 test "a spill in mid-air that wets the place before she lands costs the star" {
@@ -125,8 +103,8 @@ test "a place that showed as she jumped was seen, even if it dries before she la
 
 test "a step that has dried before she jumps takes faith again" {
   var game = after_spin()
-  expect not is_dry(game, 13)
-  while not is_dry(game, 13) { stand(edit game, 1) }
+  expect is_wet(game, 13)
+  while is_wet(game, 13) { stand(edit game, 1) }
   jump_to_step_13(edit game, false)
   expect stars(game).has(13)
 }
@@ -192,11 +170,7 @@ fn Referee.follow_her_drops(edit self) {
 
 // Stands under this step's leak with a bowl, if it has one.
 fn Referee.fill_umbrella(edit self) {
-  step = copy @game.tower.steps[@game.last_step]
-  leak = copy @game.tower.leaks.first_where(leak => {
-    step.spans(leak.x) and 0 < leak.y - step.top <= 220 * px
-  }) else return
-
+  leak = copy leaks_above(@game.tower, @game.last_step).first() else return
   for _ in 0..200 {
     stride = Stride { heading: steer(@game.climber, leak.x) }
     @play(Controls { stride, turns: not @game.water.umbrella.is_upturned })

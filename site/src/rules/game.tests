@@ -1,7 +1,9 @@
 import ./autopilot { climb_to, next_stride, stand, walk_to }
 import ./builder { TowerNumber, tower_count }
 import ./leak { Leak }
+import ./questions { stars }
 import ./reach
+import ./situations { after_head_start }
 import ./steps { Step, floor_at }
 
 // Only the first step has a leak, and its water runs away from the second.
@@ -19,12 +21,10 @@ fn small_game() -> Game {
   game
 }
 
-fn steps_on_faith(game: Game) -> List<Int> { game.landings_on_faith.map(landing => landing.step) }
-
 test "landings on dry steps are on faith, and one on a wet step isn't" {
   var game = small_game()
   climb_to(edit game, 4)
-  expect game.is_won() and steps_on_faith(game) == [2, 3, 4]
+  expect game.is_won() and stars(game) == [2, 3, 4]
 
   landing = game.landings_on_faith[0]
   expect landing.place.y == 120 * px and landing.path.last() == landing.place
@@ -45,7 +45,7 @@ test "a step that a spin has wetted takes no faith, until it has dried" {
   walk_to(edit game, 180 * px)
   stand(edit game, seconds_waited * 60)
   climb_to(edit game, 2)
-  expect steps_on_faith(game).size == (if seconds_waited == 2 { 0 } else { 1 })
+  expect stars(game).size == (if seconds_waited == 2 { 0 } else { 1 })
 }
 
 // She stands on the first step, with this many drops in the umbrella.
@@ -74,7 +74,7 @@ test "a spin in mid-air follows her through the jump, and shows the next step" {
 
   stand(edit game, 90)
   climb_to(edit game, 2)
-  expect steps_on_faith(game).is_empty()
+  expect stars(game).is_empty()
 }
 
 test "a spin that empties the umbrella in mid-air lets her float down" {
@@ -102,7 +102,7 @@ test "coming back to a step that she has stood on takes no more faith" {
   stand(edit game, 60)
   expect game.last_step == 0
   climb_to(edit game, 2)
-  expect steps_on_faith(game) == [2]
+  expect stars(game) == [2]
 }
 
 test "an upturned umbrella doesn't float" {
@@ -125,7 +125,7 @@ test "the clock counts the climb, and not the time before or after it" {
 
 test "towers can be climbed from the ground to the roof, through every storey" {
   set_time_limit(3m)
-  var game = Game(builder.build(each(1..=12)))
+  var game = Game.in_tower(each(1..=12))
   var storeys = Set<Storey>()
   for step in 1..=game.tower.roof_index() {
     climb_to(edit game, step)
@@ -133,6 +133,16 @@ test "towers can be climbed from the ground to the roof, through every storey" {
   }
 
   expect game.is_won() and storeys.size == 5 and game.storey() == :belfry
+}
+
+// The sums of its steps, leaks and drops were taken before there were any draughts.
+test "tower 1 is as it always was" {
+  var game = after_head_start(1)
+  climb_to(edit game, 45)
+  expect (game.climb_ticks, stars(game).size, game.tower.draughts.size) == (3157, 20, 0)
+  expect game.tower.steps.sum(step => step.left + 3 * step.right + 7 * step.top) == 42_578_000
+  expect game.tower.leaks.sum(leak => leak.x + 3 * leak.y + leak.period) == 6_087_234
+  expect game.water.drops.sum(drop => drop.body.x + 3 * drop.body.y) == 301_462_015
 }
 
 test "a spin of 18 drops at the take-off shows the next step" {
@@ -170,7 +180,7 @@ test "whatever is pressed, she stays in the tower and no water goes missing" (
   number: TowerNumber,
   presses: List<(Controls, u8)>,
 ) {
-  var game = Game(builder.build(number))
+  var game = Game.in_tower(number)
   for (controls, ticks) in presses {
     for _ in 0..ticks % 16 { game.advance(controls) }
     expect game.climber.body.y >= 0
@@ -180,7 +190,7 @@ test "whatever is pressed, she stays in the tower and no water goes missing" (
 
 test "every storey begins with a step that the leaks show, and the higher ones have dry steps" {
   set_time_limit(5m)
-  var game = Game(builder.build(each(1..=tower_count)))
+  var game = Game.in_tower(each(1..=tower_count))
   for _ in 0..400 { game.idle() }
   steps = game.tower.steps
   wet_tops = Set.of(game.water.wetness.marks.keys().map(spot => spot.top))
@@ -193,7 +203,7 @@ test "every storey begins with a step that the leaks show, and the higher ones h
 
 test "water doesn't pile up on her umbrella while she waits beside the first step" {
   // In tower 24 she starts with her umbrella under the end of that step.
-  var game = Game(builder.build(24))
+  var game = Game.in_tower(24)
   stand(edit game, 30 * 60)
   settled = game.water.drops.size
   stand(edit game, 30 * 60)
@@ -202,7 +212,7 @@ test "water doesn't pile up on her umbrella while she waits beside the first ste
 
 test "in five minutes of tower 999, no drop is in the air for over 5 seconds and none piles up" {
   set_time_limit(5m)
-  var game = Game(builder.build(999)), after_a_minute = 0, longest = 0
+  var game = Game.in_tower(999), after_a_minute = 0, longest = 0
   for tick in 1..=5 * 60 * 60 {
     game.advance(Controls {})
     for drop in game.water.drops { longest = max(longest, drop.air_ticks) }

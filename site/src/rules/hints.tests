@@ -1,9 +1,8 @@
 import ./autopilot { climb_to, stand, walk_to }
-import ./builder
 import ./game { Controls }
 
 test "the hints teach jumping, catching, spinning and floating, in that order" {
-  var game = Game(builder.build(1))
+  var game = Game.in_tower(1)
   expect hint_for(game) == :jump
   climb_to(edit game, 1)
   expect hint_for(game) is none
@@ -30,7 +29,7 @@ test "the hints teach jumping, catching, spinning and floating, in that order" {
 }
 
 test "a spin with no water is explained for two seconds" {
-  var game = Game(builder.build(1))
+  var game = Game.in_tower(1)
   game.advance(Controls { spins: true })
   stand(edit game, 118)
   expect hint_for(game) == :nothing_to_throw
@@ -40,7 +39,7 @@ test "a spin with no water is explained for two seconds" {
 
 test "towers 2 and 3 say how to ride at the take-off, and that a bowl won't do" {
   (number, hint) = each((2, Hint.ride_up), (3, Hint.ride_across))
-  var game = Game(builder.build(number))
+  var game = Game.in_tower(number)
   from = game.tower.draughts[0].from
   climb_to(edit game, from - 1)
   expect hint_for(game) is none
@@ -55,7 +54,7 @@ test "towers 2 and 3 say how to ride at the take-off, and that a bowl won't do" 
 
 test "in a later tower, the hint on each step is the one that tower 1 has there" {
   set_time_limit(3m)
-  var game = Game(builder.build(each(4, 5, 6, 7, 12, 999))), first = Game(builder.build(1))
+  var game = Game.in_tower(each(4, 5, 6, 7, 12, 999)), first = Game.in_tower(1)
   for step in 1..45 {
     climb_to(edit game, step)
     climb_to(edit first, step)

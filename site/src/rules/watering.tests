@@ -1,39 +1,9 @@
 // What the water does in the draughts of the towers that the page offers.
 import ./builder { build, tower_count }
+import ./questions { dry_draughts, leaks_above }
 import ./reach { can_hop }
 import ./tower { Tower }
 import ./water { Water }
-
-// Whether water from the leaks goes through each draught, with no umbrella in its way. Each leak
-// lets go of a drop each way, and all of them have to drain.
-fn wet_draughts(tower: Tower) -> List<Bool> {
-  var is_wet = List.filled(tower.draughts.size, false)
-  for leak in tower.leaks {
-    for goes_right in [false, true] {
-      var drop = Drop { body: Body(leak.x, leak.y), goes_right }
-      for _ in 0..30 * 60 {
-        drop.advance(tower.steps, tower.draughts)
-        for index, draught in tower.draughts {
-          if draught.holds(drop.body.x, drop.body.y) { is_wet[index] = true }
-        }
-
-        if drop.is_at_drain() { break }
-      }
-
-      expect drop.is_at_drain()
-    }
-  }
-
-  is_wet
-}
-
-pub fn dry_draughts(tower: Tower) -> List<Draught> {
-  is_wet = wet_draughts(tower)
-  List
-    .filled_by(is_wet.size, index => index)
-    .filter(index => not is_wet[index])
-    .map(index => tower.draughts[index])
-}
 
 test "up to tower 5 a leak's water goes through every draught, and from tower 6 one is dry" {
   set_time_limit(5m)
@@ -57,11 +27,8 @@ fn water_caught(tower: Tower, holder: Body) -> Water {
 }
 
 fn can_fill_on(tower: Tower, index: Int) -> Bool {
-  step = tower.steps[index]
-  tower.leaks.any(leak => {
-    step.spans(leak.x)
-      and 0 < leak.y - step.top <= 220 * px
-      and water_caught(tower, resting(tower.steps, index, leak.x)).umbrella.held == 36
+  leaks_above(tower, index).any(leak => {
+    water_caught(tower, resting(tower.steps, index, leak.x)).umbrella.held == 36
   })
 }
 

@@ -1,4 +1,4 @@
-// The draughts of the towers that the page offers.
+// How many draughts each tower has, and where they are.
 import ./body { Body }
 import ./builder { build, tower_count }
 import ./climber { Climber, Stride }

@@ -1,34 +1,14 @@
 // Rides on the draughts of real towers, in the whole game.
 import ./autopilot { climb_to, next_stride, stand, walk_to }
 import ./body { Body }
-import ./builder { TowerNumber }
+import ./builder
 import ./climber { Climber, Stride }
 import ./draught { Draught, still }
 import ./drop { Drop }
 import ./game { Controls, Game, Point }
-import ./reach { nearest_footing }
+import ./questions { dry_draughts, is_wet, leaks_above, stars }
+import ./situations { after_head_start, at_first_draught, go_to_take_off }
 import ./steps { px }
-import ./watering { dry_draughts }
-
-fn after_head_start(number: TowerNumber) -> Game {
-  var game = Game(builder.build(number))
-  for _ in 0..4 * 60 { game.idle() }
-  game
-}
-
-fn go_to_take_off(edit game: Game, draught: Draught) {
-  climb_to(edit game, draught.from)
-  steps = copy game.tower.steps
-  walk_to(edit game, nearest_footing(steps[draught.from], steps[draught.from + 1]))
-}
-
-// She stands at the take-off for the tower's first draught.
-pub fn at_first_draught(number: TowerNumber) -> (Game, Draught) {
-  var game = after_head_start(number)
-  draught = game.tower.draughts[0]
-  go_to_take_off(edit game, draught)
-  (game, draught)
-}
 
 // Rides to the next step, and returns what she pressed.
 fn ride(edit game: Game) -> List<Stride> {
@@ -88,7 +68,7 @@ test "a pixel inside a side draught's upwind edge both are blown, and a pixel ou
 }
 
 // She fills the umbrella at the last leak before tower 6's dry draught, and carries it there.
-pub fn at_dry_draught() -> (Game, Draught) {
+fn at_dry_draught() -> (Game, Draught) {
   var game = after_head_start(6)
   tower = copy game.tower
   draught = dry_draughts(tower)[0]
@@ -96,9 +76,8 @@ pub fn at_dry_draught() -> (Game, Draught) {
     climb_to(edit game, index)
     step = tower.steps[index]
     is_same_storey = tower.floors_below(step.top) == tower.floors_below(draught.bottom)
-    leak = tower.leaks.first_where(leak => step.spans(leak.x) and 0 < leak.y - step.top <= 220 * px)
-    if is_same_storey and not step.is_floor() and leak is some(over) {
-      walk_to(edit game, over.x)
+    if is_same_storey and not step.is_floor() and leaks_above(tower, index).first() is some(leak) {
+      walk_to(edit game, leak.x)
       game.advance(Controls { turns: not game.water.umbrella.is_upturned })
       stand(edit game, 6 * 60)
     }
@@ -108,16 +87,6 @@ pub fn at_dry_draught() -> (Game, Draught) {
   stand(edit game, 15 * 60)
   expect game.water.umbrella.held == 36
   (game, draught)
-}
-
-fn has_star(game: Game, step: Int) -> Bool {
-  game.landings_on_faith.any(landing => landing.step == step)
-}
-
-fn is_wet(game: Game, step: Int) -> Bool {
-  game.water.wetness.marks.any((spot, wetted_at) => {
-    spot.top == game.tower.steps[step].top and game.now - wetted_at < 14 * 60
-  })
 }
 
 test "a spin at a dry draught goes through it, wets the next step and counts just 18" {
@@ -155,7 +124,7 @@ test "a ride to a place that she hadn't seen is a star, and its path follows the
     if replay.wind != still { was_carried = true }
   }
 
-  expect was_carried and has_star(game, draught.from + 1)
+  expect was_carried and stars(game).has(draught.from + 1)
   expect game.landings_on_faith.last()?.path == path
 }
 
@@ -169,5 +138,5 @@ test "a drop of hers that the draught blows onto the place before she lands cost
   _ = ride(edit game)
   expect game.climber.body.ground == draught.from + 1
   expect game.water.her_wetness.shows_near(game.climber.body, game.now)
-  expect not has_star(game, draught.from + 1)
+  expect not stars(game).has(draught.from + 1)
 }
