@@ -1,5 +1,6 @@
 import test_tabs { css, role, wait }
-import ./playing { begin, hold, is_her_at, open_tower }
+import ./canvas { is_her_at }
+import ./tabs { begin, hold, open_title }
 
 with test_tabs
 
@@ -7,7 +8,7 @@ with test_tabs
 const start = 284.0
 
 test "she waits for the climb to begin, and Space begins it" {
-  tab = open_tower()
+  tab = open_title()
   hold(tab, "left", 500ms)
   expect tab.is_visible("Begin the climb")
   tab.press("space")
@@ -122,7 +123,7 @@ test "the pause menu offers the next tower, and the first after the last" {
 }
 
 test "an address with no such tower opens the first" {
-  tab = open_tower(each("/?tower=0", "/?tower=1000", "/?tower=x"))
+  tab = open_title(each("/?tower=0", "/?tower=1000", "/?tower=x"))
   expect tab.texts(css(".title .eyebrow")) == ["Tower 1"]
 }
 

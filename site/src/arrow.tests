@@ -1,11 +1,12 @@
 // Reads back the arrow that points to the next step. An upright phone of 390 by 800 shows 500 of
 // the tower's pixels across, at 0.78 of their size.
-import test_tabs { BrowserTab, css, open_blank_tab, role, wait }
+import test_tabs { BrowserTab, css, role, wait }
 import ./paint/camera { Screen, drawn_at, following, pixels }
-import ./playing { Player, begin }
+import ./player { Player }
 import ./rules/arrow { Side }
 import ./rules/questions { tower_of }
 import ./rules/steps { Step, px, tile }
+import ./tabs { begin, open_title, resize, thumbnail }
 
 with test_tabs
 
@@ -26,29 +27,16 @@ fn expect_arrow(tab: BrowserTab, side: Side, down: F64, width: F64 = 390.0) {
   expect if side == :left { left_room < right_room } else { right_room < left_room }
 }
 
-fn settle_in(edit player: Player, width: Int, height: Int) {
-  player.tab.resize(width, height)
-  player.stand(50)
-}
-
-// She ends within 10 pixels of `x`, facing the way that she came, and the camera settles.
-fn walk_to(edit player: Player, x: Int) {
-  key = if x * px < player.game.climber.body.x { "left" } else { "right" }
-  while (player.game.climber.body.x - x * px).abs() > 16 * px { player.show_frame([key]) }
-  player.stand(40)
-  expect (player.game.climber.body.x - x * px).abs() < 10 * px
-}
-
 // Step 26 is from 152 to 224.
 fn expect_left_arrow_in_the_loft(edit player: Player) {
   player.climb_to(25)
-  settle_in(edit player, 390, 800)
+  player.settle_in((390, 800))
   for x in [560, 700, 560] {
-    walk_to(edit player, x)
+    player.walk_to(x)
     expect_arrow(player.tab, :left, first_step_down)
   }
 
-  walk_to(edit player, 450)
+  player.walk_to(450)
   expect not has_arrow(player.tab)
 
   // She turns, and the screen's left edge slides from 160 to 240. The arrow waits for it to pass
@@ -66,10 +54,11 @@ fn expect_left_arrow_in_the_loft(edit player: Player) {
 
 // Step 36 is from 584 to 640.
 fn expect_right_arrow_in_the_belfry(edit player: Player) {
+  resize(player.tab, thumbnail)
   player.climb_to(35)
-  settle_in(edit player, 390, 800)
+  player.settle_in((390, 800))
   for x in [100, 280, 200] {
-    walk_to(edit player, x)
+    player.walk_to(x)
     expect_arrow(player.tab, :right, first_step_down)
   }
 
@@ -88,22 +77,23 @@ fn expect_right_arrow_in_the_belfry(edit player: Player) {
 
 // Step 39 is from 136 to 208, and 17 over step 38. She takes water to it from step 36's leak.
 fn expect_arrow_only_while_a_spin_shows(edit player: Player) {
+  resize(player.tab, thumbnail)
   player.climb_to(36)
-  walk_to(edit player, 616)
+  player.walk_to(616)
   while player.game.water.umbrella.held < 18 { player.show_frame(["down"]) }
   player.climb_to(38)
-  walk_to(edit player, 438)
+  player.walk_to(438)
   player.stand(20 * 20)
-  settle_in(edit player, 390, 800)
+  player.settle_in((390, 800))
   expect player.game.climber.facing == 1 and not has_arrow(player.tab)
 
   player.tab.resize(125, 256)
-  walk_to(edit player, 396)
+  player.walk_to(396)
   player.show_frame(["x"])
   spun_at = player.game.now
   player.stand(20)
-  walk_to(edit player, 438)
-  settle_in(edit player, 390, 800)
+  player.walk_to(438)
+  player.settle_in((390, 800))
   expect_arrow(player.tab, :left, 400.0 + (70.0 - 17.0) * 0.78)
 
   player.tab.resize(125, 256)
@@ -116,23 +106,25 @@ fn expect_arrow_only_while_a_spin_shows(edit player: Player) {
 // The climb is slow to play, so this one test has all that's on the way up.
 test "on a phone an arrow points to the next step, after a turn, a jump, a fall or a resize" {
   set_time_limit(10m)
-  tab = begin()
-  var player = Player(tab)
+  tab = begin(size: thumbnail)
+  var player = Player.in_tower(tab, 1)
+  player.fill_spin_and_spill()
   expect_left_arrow_in_the_loft(edit player)
   expect_right_arrow_in_the_belfry(edit player)
 
+  resize(tab, thumbnail)
   player.climb_to(37)
-  settle_in(edit player, 390, 800)
-  walk_to(edit player, 200)
+  player.settle_in((390, 800))
+  player.walk_to(200)
   expect player.game.climber.body.ground == 35
   expect_arrow(tab, :right, first_step_down)
 
-  for (width, height) in [(1280, 720), (800, 360)] {
-    settle_in(edit player, width, height)
+  for size in [(1280, 720), (800, 360)] {
+    player.settle_in(size)
     expect not has_arrow(tab)
   }
 
-  settle_in(edit player, 390, 800)
+  player.settle_in((390, 800))
   expect_arrow(tab, :right, first_step_down)
   expect_arrow_only_while_a_spin_shows(edit player)
 }
@@ -155,14 +147,6 @@ fn wet_stretches(player: Player, step: Step) -> List<(Int, Int)> {
   showing.keys().map(spot => (spot.left, spot.left + tile))
 }
 
-// She stops just short of that end of the step, and the camera settles.
-fn walk_to_end(edit player: Player, step: Step, key: Text) {
-  end = if key == "left" { step.left } else { step.right }
-  player.stand(4)
-  while (player.game.climber.body.x - end).abs() > 26 * px { player.show_frame([key]) }
-  player.stand(30)
-}
-
 // On each step she turns her back on the next, and walks to the far end, where least of it is in
 // view. The window has a phone's shape, and is small so that it's quick to draw.
 test "on every step of four storeys, the page's arrow tells of water and never of a dry place" {
@@ -174,9 +158,10 @@ test "on every step of four storeys, the page's arrow tells of water and never o
   steps = copy tower_of(player.game).steps
   for on in 0..35 {
     (here, next) = (steps[on], steps[on + 1])
+    resize(tab, thumbnail)
     player.climb_to(on)
     tab.resize(125, 256)
-    walk_to_end(edit player, here, if next.middle() < here.middle() { "right" } else { "left" })
+    player.walk_to_end(here, if next.middle() < here.middle() { "right" } else { "left" })
     expect player.game.climber.body.ground == on
 
     water = side_beyond(player, screen, wet_stretches(player, next))
@@ -190,7 +175,7 @@ test "on every step of four storeys, the page's arrow tells of water and never o
     // She turns toward step 28, which brings only its dry end into view.
     if on == 27 {
       player.show_frame(["right"])
-      settle_in(edit player, 390, 800)
+      player.settle_in((390, 800))
       expect side_beyond(player, screen, [(next.left, next.right)]) is none
       expect_arrow(tab, :right, 400.0 + (70.0 - 67.0) * 0.78)
     }
@@ -201,12 +186,7 @@ test "on every step of four storeys, the page's arrow tells of water and never o
 
 // In tower 2 she starts at 844, and step 1 is from 688 to 784. This walks her to 100.
 fn walk_away_by_touch() -> BrowserTab {
-  tab = open_blank_tab()
-  tab.add_touch_screen()
-  tab.resize(390, 800)
-  tab.set_frame_rate(20)
-  tab.visit("/?tower=2")
-  wait(500ms)
+  tab = open_title("/?tower=2", (390, 800), is_touch: true)
   expect not has_arrow(tab)
   tab.tap("Begin the climb")
   wait(1s)

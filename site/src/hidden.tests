@@ -1,11 +1,13 @@
 // Reads the canvas all the way up a tower, and compares it with where the rules have the water.
 import test_tabs { BrowserTab, TestColor, css, role }
-import ./playing { Player, begin, brightness, is_coat }
+import ./canvas { brightness, is_coat }
+import ./player { Player }
 import ./rules/draught { Draught, still }
 import ./rules/game { Game, Point }
 import ./rules/questions { dry_draughts, tower_of }
 import ./rules/steps { Step, px, tile }
 import ./rules/wetness { Spot }
+import ./tabs { begin, life_size, resize, thumbnail }
 
 with test_tabs
 
@@ -158,13 +160,14 @@ fn watch_leap(edit player: Player) -> Set<Int> {
 
 test "in every storey the wet spots shine, and the dry steps and the air are the same dark" {
   set_time_limit(10m)
-  tab = begin()
-  var player = Player(tab)
+  tab = begin(size: thumbnail)
+  var player = Player.in_tower(tab, 1)
+  player.fill_spin_and_spill()
   var seen_dry = Set<Int>(), seen_wet = Set<Int>()
   for stop in [0, 7, 13, 20, 28, 34, 40, 44] {
+    resize(tab, thumbnail)
     player.climb_to(stop)
-    tab.resize(1000, 560)
-    player.stand(50)
+    player.settle_in(life_size)
     picture = Picture.of(player)
     expect picture.expect_dark(picture.grid()) >= 20
     for index, step in tower_of(player.game).steps {
@@ -201,15 +204,15 @@ fn watch_over_step_12(edit player: Player, moves: [(List<Text>, Int)]) {
 
 // The wait is quicker in a small window, and the camera then has to zoom in again.
 fn let_steps_dry(edit player: Player) {
-  player.tab.resize(250, 140)
+  resize(player.tab, thumbnail)
   player.stand(16 * 20)
-  player.tab.resize(1000, 560)
-  player.stand(50)
+  player.settle_in(life_size)
 }
 
 test "a dry step stays dark in every frame as she jumps, falls, floats and spins" {
   set_time_limit(10m)
-  var player = Player(begin())
+  var player = Player.in_tower(begin(size: thumbnail), 1)
+  player.fill_spin_and_spill()
 
   // She fills the umbrella under the leak of step 11.
   player.climb_to(11)
@@ -273,8 +276,7 @@ fn stand_at_take_off(edit player: Player, draught: Draught) {
     player.show_frame(player.keys_for_next_step())
   }
 
-  player.tab.resize(1000, 560)
-  player.stand(50)
+  player.settle_in(life_size)
 }
 
 // The draught's air has to stay dark all through the ride, and her scarf has to show the wind.
@@ -297,7 +299,7 @@ fn watch_ride(edit player: Player, draught: Draught) {
 
 test "in tower 2 a hint says how to ride, and only the drops and her scarf show the updraught" {
   set_time_limit(10m)
-  tab = begin(address: "/?tower=2")
+  tab = begin("/?tower=2", thumbnail)
   var player = Player.in_tower(tab, 2)
   draught = tower_of(player.game).draughts[0]
   stand_at_take_off(edit player, draught)
@@ -315,7 +317,7 @@ test "in tower 2 a hint says how to ride, and only the drops and her scarf show 
 
 test "tower 6's dry draught is the same dark as the air around it, and no hint speaks of it" {
   set_time_limit(10m)
-  tab = begin(address: "/?tower=6")
+  tab = begin("/?tower=6", thumbnail)
   var player = Player.in_tower(tab, 6)
   draught = dry_draughts(tower_of(player.game))[0]
   stand_at_take_off(edit player, draught)

@@ -1,5 +1,6 @@
 import test_tabs { BrowserTab, css, role, wait }
-import ./playing { begin, hold, is_her_at }
+import ./canvas { is_her_at }
+import ./tabs { begin, hold }
 
 with test_tabs
 

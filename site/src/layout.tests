@@ -1,9 +1,11 @@
 // Measures the page in windows of all the sizes that README.md allows.
 import random
-import test_tabs { BoundingBox, BrowserTab, css, open_blank_tab, role, wait }
+import test_tabs { BoundingBox, BrowserTab, css, role, wait }
+import ./canvas { her_box, is_coat }
 import ./paint/camera { Screen, following }
-import ./playing { Player, begin_by_touch, her_box, is_coat }
+import ./player { Player }
 import ./rules/hints { Hint }
+import ./tabs { begin, open_title, resize, settled_by_touch, thumbnail }
 
 with test_tabs
 
@@ -30,16 +32,6 @@ fn in_each_window(tab: BrowserTab, is_touch: Bool, check: fn(Screen)) {
   }
 }
 
-fn open_title(is_touch: Bool, address: Str) -> BrowserTab {
-  tab = open_blank_tab()
-  if is_touch { tab.add_touch_screen() }
-  tab.resize(250, 140)
-  tab.set_frame_rate(20)
-  tab.visit(address)
-  wait(200ms)
-  tab
-}
-
 fn is_on(box: BoundingBox, screen: Screen) -> Bool {
   box.x >= 0.0
     and box.x + box.width <= screen.width
@@ -63,7 +55,7 @@ test "a small phone has all of its controls and figures, and the hint leaves her
   set_time_limit(3m)
   (width, height) =
     each((206, 457), (240, 533), (260, 563), (360, 400), (390, 380), (412, 420), (480, 320))
-  tab = begin_by_touch(width, height)
+  tab = settled_by_touch((width, height))
   screen = Screen { width: F64(width), height: F64(height), is_touch: true }
   parts = tab.bounding_boxes(css("{buttons}, .figures p, .hint"))
   expect parts.size == 11 and parts.filter(box => not is_on(box, screen)) == []
@@ -152,7 +144,7 @@ fn expect_results_to_fit(tab: BrowserTab, screen: Screen) {
 test "in any window the title and the pause menu can be read" {
   set_time_limit(10m)
   is_touch = each(true, false)
-  tab = open_title(is_touch, "/?tower=999")
+  tab = open_title("/?tower=999", thumbnail, is_touch)
   in_each_window(tab, is_touch, screen => {
     expect_panel_to_fit(tab, screen, ".title", "p, h1, button, dt, dd")
   })
@@ -169,20 +161,22 @@ test "in any window the title and the pause menu can be read" {
 test "in any window all of the climb is in view and apart, and the results can be read" {
   set_time_limit(15m)
   is_touch = each(true, false)
-  tab = open_title(is_touch, "/")
-  tab.click("Begin the climb")
-  var player = Player(tab)
+  tab = begin("/", thumbnail, is_touch)
+  var player = Player.in_tower(tab, 1)
+  player.fill_spin_and_spill()
 
   // These have the longest storey's name, and two digits on faith. An empty spin brings the
   // longest hint.
   expect Hint.all.max_by(hint => hint.text.size) == Hint.nothing_to_throw
   for (step, storey) in [(17, "The Long Gallery"), (33, "The Drying Loft")] {
+    resize(tab, thumbnail)
     player.climb_to(step)
     player.show_frame(["x"])
     expect tab.is_visible(storey) and tab.is_visible(Hint.nothing_to_throw.text)
     in_each_window(tab, is_touch, screen => expect_climb_to_fit(tab, screen))
   }
 
+  resize(tab, thumbnail)
   player.climb_to(45)
   wait(7s)
   in_each_window(tab, is_touch, screen => expect_results_to_fit(tab, screen))

@@ -1,19 +1,20 @@
 import test_tabs { BoundingBox, BrowserTab, css, role, wait }
+import ./canvas { her_box, is_coat, is_her_at }
 import ./paint/camera { Screen, following, pixels }
-import ./playing { begin, begin_by_touch, her_box, is_coat, is_her_at }
 import ./rules/builder { build, tower_count }
 import ./rules/reach { nearest_footing }
+import ./tabs { begin, life_size, settled_by_touch }
 
 with test_tabs
 
 const steering = "Walk left or right"
 
-test "the pad shows on a touch screen" { expect begin_by_touch(390, 800).is_visible("Spin") }
+test "the pad shows on a touch screen" { expect settled_by_touch((390, 800)).is_visible("Spin") }
 
 test "the pad doesn't show beside a keyboard" { expect not begin().is_visible("Spin") }
 
 test "one thumb steers while the other jumps" {
-  tab = begin_by_touch(1000, 560)
+  tab = settled_by_touch(life_size)
   tab.finger_down(role(:group, steering), 110.0, 36.0)
   tab.finger_down("Jump, and hold to float", 36.0, 36.0, finger: 2)
   wait(100ms)
@@ -25,7 +26,7 @@ test "one thumb steers while the other jumps" {
 }
 
 test "a thumb can slide from right to left, and a canceled touch lets go" {
-  tab = begin_by_touch(1000, 560)
+  tab = settled_by_touch(life_size)
   tab.finger_down(role(:group, steering), 110.0, 36.0)
   wait(250ms)
   tab.finger_move(role(:group, steering), 30.0, 36.0)
@@ -48,7 +49,7 @@ fn tap_with(tab: BrowserTab, button: Str, finger: Int) {
 
 test "a second finger turns the sound off and pauses, while the first holds left" {
   set_time_limit(2m)
-  tab = begin_by_touch(1000, 560)
+  tab = settled_by_touch(life_size)
   tab.finger_down(role(:group, steering), 30.0, 36.0)
   tap_with(tab, "Turn sound off", 2)
   wait(500ms)
@@ -77,7 +78,7 @@ test "every button of the climb does the same for a second finger as for a click
   set_time_limit(5m)
   labels = ["Turn sound off", "Pause", "Turn the umbrella over", "Spin"]
   label = each(labels)
-  tab = begin_by_touch(390, 800)
+  tab = settled_by_touch((390, 800))
 
   // The one other button is jump, which has its own test with two thumbs.
   expect tab.count(css("button")) == labels.size + 1
@@ -110,7 +111,7 @@ test "every button of the climb does the same for a second finger as for a click
 
 test "a finger that slides off Pause, or is interrupted, doesn't pause" {
   set_time_limit(2m)
-  tab = begin_by_touch(390, 800)
+  tab = settled_by_touch((390, 800))
   tab.finger_down("Pause", 22.0, 22.0)
   tab.finger_move("Pause", 22.0, 200.0)
   tab.finger_up()
@@ -121,7 +122,7 @@ test "a finger that slides off Pause, or is interrupted, doesn't pause" {
 }
 
 test "the umbrella's buttons turn it and spin it" {
-  tab = begin_by_touch(390, 800)
+  tab = settled_by_touch((390, 800))
   tab.tap("Spin")
   wait(200ms)
   expect tab.has_text(role(:status), "There's nothing to throw.")
@@ -132,7 +133,7 @@ test "the umbrella's buttons turn it and spin it" {
 
 test "on a phone, either way up, everything fits and the hint is clear of the buttons" {
   (width, height) = each((340, 640), (740, 340))
-  tab = begin_by_touch(width, height)
+  tab = settled_by_touch((width, height))
   hint = tab.bounding_box(css(".hint"))
   for box in tab.bounding_boxes(css(".steering, .actions button, .figures p, .buttons button")) {
     expect box.x >= 0.0 and box.x + box.width <= F64(width) and box.y + box.height <= F64(height)
@@ -161,7 +162,7 @@ fn find_her(tab: BrowserTab) -> BoundingBox {
 
 test "on a phone on its side, no button covers her at the start of tower 999, or at a wall" {
   set_time_limit(3m)
-  tab = begin_by_touch(800, 360, address: "/?tower=999")
+  tab = settled_by_touch((800, 360), address: "/?tower=999")
   for (thumb, across) in [(none, 132.0), (some(30.0), 117.0), (some(110.0), 683.0)] {
     if thumb is some(x) {
       tab.finger_down(role(:group, steering), x, 36.0)
@@ -177,7 +178,7 @@ test "on a phone on its side, no button covers her at the start of tower 999, or
 
 test "on any touch screen, she's in view and clear of every button wherever she stands" {
   set_time_limit(5m)
-  tab = begin_by_touch(390, 800)
+  tab = settled_by_touch((390, 800))
   for (short, long) in [(320, 568), (360, 640), (375, 667), (360, 800), (390, 800), (768, 1024)] {
     for (width, height) in [(long, short), (short, long)] {
       tab.resize(width, height)
@@ -214,7 +215,7 @@ fn rides() -> List<((F64, F64), (F64, F64))> {
 
 test "from any take-off, the step beyond the draught is in view, whichever way she faces" {
   set_time_limit(10m)
-  tab = begin_by_touch(390, 800)
+  tab = settled_by_touch((390, 800))
   all_rides = rides()
   for (short, long) in [(320, 568), (360, 640), (375, 667), (360, 800), (390, 800), (768, 1024)] {
     for (width, height) in [(long, short), (short, long)] {

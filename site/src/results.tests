@@ -1,5 +1,6 @@
-import test_tabs { BoundingBox, BrowserTab, css, open_blank_tab, wait }
-import ./playing { Player, begin, climb_to }
+import test_tabs { BoundingBox, BrowserTab, css, wait }
+import ./player { Player }
+import ./tabs { begin, thumbnail }
 
 with test_tabs
 
@@ -15,7 +16,7 @@ test verdict {
 test "the results of tower 999 wait for the daybreak, and lead to tower 1 or back to its foot" {
   set_time_limit(10m)
   (button, next) = each(("Next tower", 1), ("Climb it again", 999))
-  tab = begin("/?tower=999")
+  tab = begin("/?tower=999", thumbnail)
   var player = Player.in_tower(tab, 999)
   player.climb_to(45)
   wait(3s)
@@ -29,18 +30,6 @@ test "the results of tower 999 wait for the daybreak, and lead to tower 1 or bac
   expect tab.texts(css(".figures p")) == ["0 drops", "0 on faith", "0:00"]
   tab.press("escape")
   expect tab.is_visible("Paused in tower {next}")
-}
-
-fn win_on_a_touch_screen() -> BrowserTab {
-  tab = open_blank_tab()
-  tab.add_touch_screen()
-  tab.set_frame_rate(20)
-  tab.visit("/")
-  wait(200ms)
-  tab.tap("Begin the climb")
-  _ = climb_to(tab, 45)
-  wait(7s)
-  tab
 }
 
 fn is_inside(box: BoundingBox, outer: BoundingBox) -> Bool {
@@ -76,7 +65,11 @@ fn expect_no_storey_to_go_unnoticed(tab: BrowserTab) {
 // The climb is slow to play, so this one test tries every size.
 test "on any screen the results show that there are more storeys, and lead to the last" {
   set_time_limit(10m)
-  tab = win_on_a_touch_screen()
+  tab = begin(size: thumbnail, is_touch: true)
+  var player = Player.in_tower(tab, 1)
+  player.fill_spin_and_spill()
+  player.climb_to(45)
+  wait(7s)
   for (short, long) in [(320, 568), (375, 667), (360, 800), (390, 800), (560, 1000), (768, 1024)] {
     for (width, height) in [(short, long), (long, short)] {
       tab.resize(width, height)

@@ -1,5 +1,7 @@
 import test_tabs { BrowserTab, css, role, wait }
-import ./playing { begin, brightness, climb_to, hold }
+import ./canvas { brightness }
+import ./player { Player }
+import ./tabs { begin, hold, life_size, resize, thumbnail }
 
 with test_tabs
 
@@ -27,9 +29,11 @@ fn does_next_step_show(tab: BrowserTab) -> Bool {
 
 test "a spin shows a dry step until it dries, and after that she lands there on faith" {
   set_time_limit(5m)
-  tab = begin()
-  _ = climb_to(tab, 9)
-  tab.resize(1000, 560)
+  tab = begin(size: thumbnail)
+  var player = Player.in_tower(tab, 1)
+  player.fill_spin_and_spill()
+  player.climb_to(9)
+  resize(tab, life_size)
   expect tab.texts(css(".storey p, .storey h1")) == ["Storey 2 of 5", "The Gutters"]
   tab.press("down")
   wait(3s)

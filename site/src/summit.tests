@@ -1,11 +1,13 @@
 import test_tabs { BrowserTab, TestColor, css, role, wait }
+import ./canvas { brightness }
 import ./framing { beside_results }
 import ./paint/camera { Screen, pixels }
-import ./playing { Player, begin, brightness, climb_to }
+import ./player { Player }
 import ./rules/draught { Draught }
 import ./rules/game { Game, Point }
 import ./rules/questions { stars, tower_of }
 import ./rules/steps { px }
+import ./tabs { begin, life_size, resize, thumbnail }
 
 with test_tabs
 
@@ -103,7 +105,7 @@ fn expect_no_arrow_on_a_phone(tab: BrowserTab) {
     expect tab.count(css(".arrow")) == 0
   }
 
-  tab.resize(1000, 560)
+  resize(tab, life_size)
 }
 
 fn expect_fresh_start(tab: BrowserTab) {
@@ -118,11 +120,14 @@ fn expect_fresh_start(tab: BrowserTab) {
 // The climb is slow to play, so this one test looks at everything that comes after it.
 test "at the top the whole staircase appears, with every landing made on faith" {
   set_time_limit(10m)
-  tab = begin()
+  tab = begin(size: thumbnail)
   expect tab.name_of(role(:img)) == "The tower, where only water and the climber can be seen"
-  game = climb_to(tab, 45)
+  var player = Player.in_tower(tab, 1)
+  player.fill_spin_and_spill()
+  player.climb_to(45)
+  game = player.game
   wait(7s)
-  tab.resize(1000, 560)
+  resize(tab, life_size)
   wait(2500ms)
   expect tab.name_of(role(:img)) == "The whole staircase, with a star for each landing on faith"
   expect_whole_staircase(tab, game)
@@ -184,7 +189,7 @@ fn Overview.expect_her_to_be_clear(self) {
 
 test "at the top of tower 12 all six draughts show which way they blow, and no star covers her" {
   set_time_limit(10m)
-  tab = begin(address: "/?tower=12")
+  tab = begin("/?tower=12", thumbnail)
   var player = Player.in_tower(tab, 12)
   player.climb_to(45)
   wait(7s)
