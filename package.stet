@@ -6,7 +6,7 @@ limits site
 
   // Only the painters draw, and they can't read the game. Their Sight of it hides the steps.
   only site/src/paint/ may use Canvas
-  only site/src/app, site/src/hud, site/src/menus, site/src/results, site/src/stage may use site/src/session.stet
+  only site/src/app, site/src/arrow, site/src/header, site/src/hints, site/src/menus, site/src/results, site/src/stage may use site/src/session.stet
 
   // Nor can anything find the steps by building the tower again. The session gets it inside a game.
   only site/src/rules/game may use site/src/rules/builder.build

@@ -1,4 +1,5 @@
 @import "stet/look";
+@import "./layout.css";
 
 @palette { color: #ffc94a; gray: cool }
 
@@ -12,14 +13,6 @@
   --faint: #a3bccd;
   --glass: rgb(8 20 34 / 0.8);
   --rule: rgb(159 220 255 / 0.2);
-
-  /* The size of the largest touch buttons. Four of them share the window's width. */
-  --pad-button: clamp(44px, 25vw - 8px, 72px);
-}
-
-/* Here they leave room for the hint, too. */
-@media (width < 568px) and (max-height: 420px) {
-  :root { --pad-button: 52px }
 }
 
 html,

@@ -1,7 +1,8 @@
 // What's shown beside the tower once it has been climbed.
 import browser
 import icons { Icon }
-import ./hud { SoundButton, clock_text }
+import ./buttons { SoundButton }
+import ./clock { clock_text }
 import ./framing { Focus }
 import ./rules/storeys { Storey }
 import ./session
