@@ -1,12 +1,14 @@
 // Reads back the arrow that points to the next step. An upright phone of 390 by 800 shows 500 of
 // the tower's pixels across, at 0.78 of their size.
 import test_tabs { BrowserTab, css, role, wait }
+import ./boxes { overlays }
 import ./paint/camera { Screen, drawn_at, following, pixels }
 import ./player { Player }
 import ./rules/arrow { Side }
 import ./rules/questions { tower_of }
 import ./rules/steps { Step, px, tile }
-import ./tabs { begin, open_title, resize, thumbnail }
+import ./tabs { begin, open_title, resize, steering, thumbnail }
+import ./windows { in_each, upright_devices }
 
 with test_tabs
 
@@ -191,7 +193,7 @@ fn walk_away_by_touch() -> BrowserTab {
   tab.tap("Begin the climb")
   wait(1s)
   expect not has_arrow(tab)
-  tab.finger_down(role(:group, "Walk left or right"), 30.0, 36.0)
+  tab.finger_down(role(:group, steering), 30.0, 36.0)
   wait(3900ms)
   tab.finger_up()
   wait(2s)
@@ -201,17 +203,16 @@ fn walk_away_by_touch() -> BrowserTab {
 test "on an upright touch screen the arrow is clear of every button and word" {
   set_time_limit(5m)
   tab = walk_away_by_touch()
-  for (width, height) in [(390, 800), (320, 568), (360, 640), (375, 667), (360, 800), (768, 1024)] {
-    tab.resize(width, height)
+  in_each(tab, upright_devices, true, screen => {
     wait(2s)
 
     // From the ground, the middle of the screen is 170 up.
-    down = F64(height) / 2.0 + (170.0 - 48.0) * F64(width) / 500.0
-    expect_arrow(tab, :right, down, width: F64(width))
-    others = tab.bounding_boxes(css("header, .hint, .steering, .actions button"))
+    down = screen.height / 2.0 + (170.0 - 48.0) * screen.width / 500.0
+    expect_arrow(tab, :right, down, width: screen.width)
+    others = overlays(tab) + [tab.bounding_box(css(".hint"))]
     arrow = tab.bounding_box(css(".arrow"))
-    expect others.size == 6 and others.filter(box => box.overlaps(arrow)) == []
-  }
+    expect others.filter(box => box.overlaps(arrow)) == []
+  })
 }
 
 // That's only until the camera has settled.

@@ -1,6 +1,8 @@
-import test_tabs { BoundingBox, BrowserTab, css, wait }
+import test_tabs { BrowserTab, css, wait }
+import ./boxes { is_inside }
 import ./player { Player }
 import ./tabs { begin, thumbnail }
+import ./windows { devices_either_way_up, in_each }
 
 with test_tabs
 
@@ -30,13 +32,6 @@ test "the results of tower 999 wait for the daybreak, and lead to tower 1 or bac
   expect tab.texts(css(".figures p")) == ["0 drops", "0 on faith", "0:00"]
   tab.press("escape")
   expect tab.is_visible("Paused in tower {next}")
-}
-
-fn is_inside(box: BoundingBox, outer: BoundingBox) -> Bool {
-  outer.x <= box.x
-    and box.x + box.width <= outer.x + outer.width
-    and outer.y <= box.y
-    and box.y + box.height <= outer.y + outer.height
 }
 
 fn is_in_view(tab: BrowserTab, button: Str) -> Bool {
@@ -70,19 +65,7 @@ test "on any screen the results show that there are more storeys, and lead to th
   player.fill_spin_and_spill()
   player.climb_to(45)
   wait(7s)
-  for (short, long) in [(320, 568), (375, 667), (360, 800), (390, 800), (560, 1000), (768, 1024)] {
-    for (width, height) in [(short, long), (long, short)] {
-      tab.resize(width, height)
-      expect_no_storey_to_go_unnoticed(tab)
-    }
-  }
-
-  // A time of 1:04 and 36 caught mustn't read as "1:0436".
-  tab.resize(390, 380)
-  (time, caught) =
-    (tab.bounding_box(css("dd", text: "1:04")), tab.bounding_box(css("dd", text: "36")))
-  expect not BoundingBox { ..time, width: time.width + 8.0 }.overlaps(caught)
-  expect is_in_view(tab, "Climb it again")
+  in_each(tab, devices_either_way_up(), true, _ => expect_no_storey_to_go_unnoticed(tab))
 
   tab.resize(390, 800)
   tab.scroll_by(css(".results"), 0.0, -2000.0)

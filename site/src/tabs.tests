@@ -7,6 +7,9 @@ pub const life_size = (1000, 560)
 // This is quick to draw, which suits a long climb or a long wait.
 pub const thumbnail = (250, 140)
 
+// The label of the pad's strip for left and right.
+pub const steering = "Walk left or right"
+
 // The title has been showing for 200 ms. The frames are few, so that the tests are quick.
 pub fn open_title(
   address: Str = "/",

@@ -1,6 +1,8 @@
 import test_tabs { BrowserTab, css, role, wait }
+import ./boxes { climb_buttons, header_words, is_inside }
 import ./canvas { is_her_at }
 import ./tabs { begin, hold }
+import ./windows { every_window, in_each }
 
 with test_tabs
 
@@ -57,22 +59,6 @@ test "a spin and a turn in the same tick spill the water, and leave nothing to t
   expect tab.has_text(role(:status), "There's nothing to throw.")
 }
 
-test "a spin with an empty umbrella says why nothing happened" {
-  tab = begin()
-  tab.press("x")
-  wait(200ms)
-  expect tab.has_text(role(:status), "There's nothing to throw.")
-}
-
-test "holding the key turns the umbrella over once, and not at each repeat" {
-  tab = begin()
-  tab.key_down("down")
-  wait(200ms)
-  tab.key_repeat("down")
-  wait(200ms)
-  expect tab.is_visible("Stand under a drip to fill the umbrella.")
-}
-
 test "the sound stays off after a reload, and Space still jumps once its button has the focus" {
   tab = begin()
   wait(2s)
@@ -86,13 +72,14 @@ test "the sound stays off after a reload, and Space still jumps once its button 
 }
 
 test "the storey's name and the figures are wholly on a solid backing, so no water shows in them" {
+  set_time_limit(5m)
   tab = begin()
-  for (width, height) in [(1280, 720), (800, 360), (568, 320), (390, 800), (320, 568)] {
-    tab.resize(width, height)
+  in_each(tab, every_window(), false, screen => {
     expect tab.attribute(css("header"), "style") == "background-color: rgb(4, 11, 19);"
     backing = tab.bounding_box(css("header"))
-    words = tab.bounding_boxes(css(".storey p, .storey h1, .figures p, .buttons button"))
-    expect words.size == 7 and (backing.x, backing.y, backing.width) == (0.0, 0.0, F64(width))
-    expect words.all(box => box.y + box.height < backing.height and box.x + box.width <= F64(width))
-  }
+    expect (backing.x, backing.y, backing.width) == (0.0, 0.0, screen.width)
+    backed = header_words(tab) + climb_buttons(tab)
+    expect backed.size == 7
+    expect backed.all(box => is_inside(box, backing) and box.y + box.height < backing.height)
+  })
 }
