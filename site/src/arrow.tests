@@ -1,5 +1,5 @@
-// Reads back the arrow that points to the next step. An upright phone of 390 by 800 shows 500 of
-// the tower's pixels across, at 0.78 of their size.
+// Reads back the arrow that points to the next step's water. An upright phone of 390 by 800 shows
+// 500 of the tower's pixels across, at 0.78 of their size.
 import test_tabs { BrowserTab, css, role, wait }
 import ./boxes { overlays }
 import ./paint/camera { Screen, drawn_at, following, pixels }
@@ -29,7 +29,7 @@ fn expect_arrow(tab: BrowserTab, side: Side, down: F64, width: F64 = 390.0) {
   expect if side == :left { left_room < right_room } else { right_room < left_room }
 }
 
-// Step 26 is from 152 to 224.
+// Step 26 is wet from 152 to 224.
 fn expect_left_arrow_in_the_loft(edit player: Player) {
   player.climb_to(25)
   player.settle_in((390, 800))
@@ -42,7 +42,7 @@ fn expect_left_arrow_in_the_loft(edit player: Player) {
   expect not has_arrow(player.tab)
 
   // She turns, and the screen's left edge slides from 160 to 240. The arrow waits for it to pass
-  // the step's end.
+  // the end of the water.
   var edge = F64(player.game.climber.body.x / px) - 290.0
   for frame in 0..30 {
     player.show_frame(if frame == 0 { ["right"] } else { [] })
@@ -106,7 +106,7 @@ fn expect_arrow_only_while_a_spin_shows(edit player: Player) {
 }
 
 // The climb is slow to play, so this one test has all that's on the way up.
-test "on a phone an arrow points to the next step, after a turn, a jump, a fall or a resize" {
+test "on a phone an arrow points to the water ahead, after a turn, a jump, a fall or a resize" {
   set_time_limit(10m)
   tab = begin(size: thumbnail)
   var player = Player.in_tower(tab, 1)

@@ -4,6 +4,9 @@ import math { tau }
 
 pub type Pen = CanvasRenderingContext2D
 
+// Her scarf and boots, her umbrella and the tower's flag.
+pub const red = "#e8493f"
+
 // A number from 0 to 1 that looks random, and is always the same for the same seed.
 pub fn noise(seed: Int) -> F64 {
   ((F64(seed) * 12.9898).sin_full_range() * 43758.5453).floor_mod(1.0)

@@ -2,7 +2,7 @@
 import browser
 import math { pi }
 import ../rules/umbrella { Umbrella, capacity, rim_height, rim_radius }
-import ./brush { Pen, add_line, fade, glow, stroke_with }
+import ./brush { Pen, add_line, fade, glow, red, stroke_with }
 import ./camera { pixels }
 import ./figure { Pose }
 
@@ -40,7 +40,7 @@ fn paint_panels(pen: Pen, radius: F64, dome: F64, pose: Pose) {
     pen.bezier_curve_to(from * 0.55, dome, from, dome * 0.55, from, 0)
     pen.quadratic_curve_to((from + to) / 2.0, (to - from) * 0.3 * pose.flip, to, 0)
     pen.bezier_curve_to(to, dome * 0.55, to * 0.55, dome, 0, dome)
-    pen.fill_style = if panel % 2 == 0 { "#e8493f" } else { "#b92f35" }
+    pen.fill_style = if panel % 2 == 0 { red } else { "#b92f35" }
     pen.fill()
   }
 }

@@ -3,13 +3,12 @@ import browser
 import math { pi }
 import ../rules/draught { still }
 import ../rules/sight { Sight }
-import ./brush { Pen, add_line, fill_oval, glow, stroke_with }
+import ./brush { Pen, add_line, fill_oval, glow, red, stroke_with }
 import ./camera { drawn_at, easing, mix, pixels }
 import ./canopy { paint_umbrella }
 
 const coat = "#ffc933"
 const coat_shadow = "#e39b17"
-const red = "#e8493f"
 const skin = "#ffdcc0"
 const hair = "#3a2626"
 
@@ -69,8 +68,8 @@ pub fn paint_climber(pen: Pen, sight: Sight, pose: Pose, lag: F64, seconds: F64)
 
   paint_leg(pen, -2.2, -swing)
   paint_leg(pen, 2.2, swing)
-  gust = (pose.blown * F64(climber.facing), pose.lifted)
-  paint_scarf(pen, speed.abs() + 2.0 * pose.billow, gust, seconds)
+  wind = (pose.blown * F64(climber.facing), pose.lifted)
+  paint_scarf(pen, speed.abs() + 2.0 * pose.billow, wind, seconds)
   paint_coat(pen, 9.0 + 2.5 * pose.billow + (if pose.twirl > 0.0 { 3.5 } else { 0.0 }))
   paint_head(pen, seconds)
   pen.restore()
@@ -88,18 +87,19 @@ fn paint_leg(pen: Pen, hip: F64, swing: F64) {
   stroke_with(pen, red, 3.6)
 }
 
-// It trails behind her, unless a draught streams it out `ahead` of her or `up` past her head.
-fn paint_scarf(pen: Pen, wind: F64, gust: (F64, F64), seconds: F64) {
-  (ahead, up) = gust
-  flutter = (seconds * 11.0).sin_full_range() * wind * 0.5
+// It trails behind her by `rush`, which comes of her own running and floating. A draught's `wind`
+// streams it out `ahead` of her or `up` past her head instead.
+fn paint_scarf(pen: Pen, rush: F64, wind: (F64, F64), seconds: F64) {
+  (ahead, up) = wind
+  flutter = (seconds * 11.0).sin_full_range() * rush * 0.5
   hold = max(ahead.abs(), up)
   pen.begin_path()
   pen.move_to(-2, 26)
   pen.quadratic_curve_to(
-    mix(-8.0 - wind * 0.5, 14.0 * ahead - 17.0 * up, hold),
+    mix(-8.0 - rush * 0.5, 14.0 * ahead - 17.0 * up, hold),
     25.0 - flutter,
-    mix(-9.5 - wind * 2.2, 30.0 * ahead + (flutter - 15.0) * up, hold),
-    mix(17.5 + wind * 2.2 + flutter, 27.0 + 23.0 * up + flutter * 0.5, hold),
+    mix(-9.5 - rush * 2.2, 30.0 * ahead + (flutter - 15.0) * up, hold),
+    mix(17.5 + rush * 2.2 + flutter, 27.0 + 23.0 * up + flutter * 0.5, hold),
   )
   stroke_with(pen, red, 2.8)
 }

@@ -4,10 +4,10 @@ import math { pi }
 import ../rules/leak { Leak }
 import ../rules/steps { Step, px, tower_width }
 import ../rules/tower { Tower }
-import ./brush { Pen, add_line, fade, fill_oval, glow, noise, stroke_with }
+import ./brush { Pen, add_line, fade, fill_oval, glow, noise, red, stroke_with }
 import ./camera { Bounds, pixels }
 
-const wall = 52.0
+pub const wall_width = 52.0
 const course = 30.0
 const brick = 80.0
 
@@ -29,7 +29,7 @@ pub fn paint_tower(pen: Pen, view: Bounds, tower: Tower, seconds: F64) {
 
   paint_battlements(pen, height, seconds)
   for step in tower.steps { paint_step(pen, step) }
-  paint_side_wall(pen, -wall, height, lit_stone, stone)
+  paint_side_wall(pen, -wall_width, height, lit_stone, stone)
   paint_side_wall(pen, pixels(tower_width), height, stone, shaded_stone)
 }
 
@@ -102,14 +102,14 @@ fn paint_step(pen: Pen, step: Step) {
 
 fn paint_side_wall(pen: Pen, left: F64, height: F64, light: Str, dark: Str) {
   pen.fill_style = fade(pen, 0.0, dark, height, light)
-  pen.fill_rect(left, -24, wall, height + 104.0)
-  pen.fill_rect(left - 10.0, height + 58.0, wall + 20.0, 24)
-  pen.fill_rect(left - 16.0, -24, wall + 32.0, 70)
+  pen.fill_rect(left, -24, wall_width, height + 104.0)
+  pen.fill_rect(left - 10.0, height + 58.0, wall_width + 20.0, 24)
+  pen.fill_rect(left - 16.0, -24, wall_width + 32.0, 70)
   pen.begin_path()
   for row in 2..(height / (1.5 * course)).to_int_clamped() + 2 {
     y = F64(row) * 1.5 * course
-    joint = left + wall * (if row % 2 == 0 { 0.35 } else { 0.65 })
-    add_line(pen, left + 1.0, y, left + wall - 1.0, y)
+    joint = left + wall_width * (if row % 2 == 0 { 0.35 } else { 0.65 })
+    add_line(pen, left + 1.0, y, left + wall_width - 1.0, y)
     add_line(pen, joint, y, joint, y - 1.5 * course)
   }
 
@@ -124,7 +124,7 @@ fn paint_battlements(pen: Pen, height: F64, seconds: F64) {
     pen.fill_rect(24.0 + F64(merlon) * 97.0, height + 25.0, 56, 28)
   }
 
-  pole = width + wall / 2.0
+  pole = width + wall_width / 2.0
   flap = (seconds * 3.0).sin_full_range() * 12.0
   pen.begin_path()
   add_line(pen, pole, height + 80.0, pole, height + 210.0)
@@ -133,6 +133,6 @@ fn paint_battlements(pen: Pen, height: F64, seconds: F64) {
   pen.move_to(pole, height + 208.0)
   pen.quadratic_curve_to(pole + 60.0, height + 200.0 + flap, pole + 130.0, height + 178.0 - flap)
   pen.quadratic_curve_to(pole + 60.0, height + 160.0 + flap, pole, height + 154.0)
-  pen.fill_style = "#e8493f"
+  pen.fill_style = red
   pen.fill()
 }

@@ -2,6 +2,7 @@
 import browser
 import ../rules/game { Landing, ticks_in_a_second }
 import ../rules/sight { Sight }
+import ../rules/steps { tower_width }
 import ../rules/tower { Tower }
 import ./brush { Pen, fade }
 import ./camera { Bounds, Camera, Screen, easing, mix, pixels }
@@ -10,12 +11,15 @@ import ./dawn { paint_dawn }
 import ./drips { paint_leaks, paint_water }
 import ./faith { paint_landing, paint_sparkle }
 import ./figure { Pose, paint_climber }
-import ./masonry { paint_tower }
+import ./masonry { paint_tower, wall_width }
 import ./night { paint_dark, paint_mist, paint_pool }
 
 // She has the roof to herself for a moment, and then daylight takes this long to reach the ground.
 const pause_on_roof_seconds = 0.7
 const daybreak_seconds = 4.5
+
+// A band of glare comes down the tower at the edge of the light.
+const glare_height = 110.0
 
 // What a frame is drawn from. `target` is where the camera is heading.
 pub data Shot { screen: Screen, target: Camera, lag: F64, is_paused: Bool }
@@ -101,8 +105,8 @@ fn Scene.paint_day(self, pen: Pen, view: Bounds, tower: Tower, seconds: F64) {
   for draught in tower.draughts { paint_draught(pen, draught, 1.0 / @camera.zoom) }
   if @daylight() < 1.0 {
     pen.fill_style =
-      fade(pen, edge, "rgb(255 236 190 / 0.85)", edge + 110.0, "rgb(255 220 160 / 0)")
-    pen.fill_rect(-52, edge, 984, 110)
+      fade(pen, edge, "rgb(255 236 190 / 0.85)", edge + glare_height, "rgb(255 220 160 / 0)")
+    pen.fill_rect(-wall_width, edge, pixels(tower_width) + 2.0 * wall_width, glare_height)
   }
 
   pen.restore()

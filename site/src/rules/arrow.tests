@@ -11,7 +11,7 @@ fn on_step(step: Int, tower: TowerNumber = 1) -> Game {
   game
 }
 
-// The arrow for a step that's `rise` pixels over her feet.
+// The arrow for water that's `rise` pixels over her feet.
 fn just_over_her(game: Game, side: Side, rise: Int = 48) -> Arrow {
   Arrow { side, top: game.climber.body.y + rise * px }
 }
@@ -23,8 +23,8 @@ fn on_a_phone(game: Game, facing: Int) -> Arrow? {
   arrow_for(game, left, right)
 }
 
-// Step 26 is from 152 to 224.
-test "there's an arrow only while none of the next step is on the screen" {
+// Step 26 is wet from end to end, which is from 152 to 224.
+test "there's an arrow only while none of the next step's water is on the screen" {
   game = on_step(25)
   expect arrow_for(game, 224 * px, 724 * px) == just_over_her(game, :left)
   expect arrow_for(game, 224 * px - 1, 724 * px) is none
@@ -46,7 +46,7 @@ test "there's none in any tick of a jump, and it's back as she lands" {
   expect arrow_for(game, 0, 500 * px) == just_over_her(game, :right)
 }
 
-test "after a fall it's for the step after the floor, though she has been higher" {
+test "after a fall it's for the water on the step after the floor, though she has been higher" {
   var game = on_step(37)
   walk_to(edit game, 200 * px)
   stand(edit game, 60)
