@@ -7,7 +7,7 @@ import ../rules/leak { Leak }
 import ../rules/steps { tile }
 import ../rules/water { Splash, Water, splash_ticks }
 import ../rules/wetness { Wetness, drying_ticks, is_still_wet }
-import ./brush { Pen, add_dot, add_line, fade, fill_oval, glow, noise, stroke_with }
+import ./brush { Pen, add_dot, fade, fill_oval, glow, noise, stroke_with }
 import ./camera { Bounds, drawn_at, pixels }
 
 const bright = "rgb(205 240 255)"

@@ -1,4 +1,4 @@
-import ./autopilot { climb_to, next_stride, stand, walk_to }
+import ./autopilot { climb_to, stand, walk_to }
 import ./builder { TowerNumber, tower_count }
 import ./leak { Leak }
 import ./questions { stars }
