@@ -16,8 +16,8 @@ later. Run this in the project's folder:
 1. Open http://127.0.0.1:8080. You'll see the title, and a climber under a red umbrella.
 2. Press Space to begin. Water runs down some steps to her right, and a hint says "Wherever water
    runs, there's a step. Jump up."
-3. Tap Space, and at once hold → for half a second. She lands on the lowest line of water, which is
-   the first step, and the hint goes away.
+3. Tap Space, and at once hold → for half a second. She lands on the first step, which shows only
+   as a line of water, and the hint goes away.
 
 ## How to play
 
@@ -77,9 +77,9 @@ crash. That the page hands the keys to the rules, and shows what they say, is on
   checks the stars of 40 random climbs.
 - **The picture.** The tests read the canvas for wet marks, drying and dry steps only in tower 1,
   for a ride in towers 2 and 6, and for the view from the top in towers 1 and 12. They read the
-  arrow's place and size in towers 1, 2 and 12, as the camera moves and the window changes. They
-  read nothing else, and only they would catch another function of the rules that gave a step or a
-  draught away, or one that found it by playing a copy of the game ahead.
+  arrow's place and size in towers 1, 2 and 12, as the camera moves and the window changes. Nothing
+  but these tests of the canvas and the arrow would catch another function of the rules that gave a
+  step or a draught away, or one that found it by playing a copy of the game ahead.
 - **The page.** The controls, hints and figures are measured in over 100 windows, with touch and
   with a mouse, with the longest hint and storey's name, and in the fonts that the tests find. The
   view past a draught and "More storeys" are tried at 14 sizes. That the arrow is clear of the other
